@@ -1,0 +1,14 @@
+# Notes
+
+## Open questions
+- **Can a weight be a fraction?** SPEC.md says that weights add up exactly, which floats don't. So a weight is a whole number, and a caller with fractions has to scale them first.
+- **Which end is "the worst"?** It's the top for delays and the bottom for profits, so there's an average for each.
+- **What is the size limit?** SPEC.md gives no formula. Here it's twice the weight between a centroid and the nearer end, divided by the compression.
+
+## Rules that must always hold
+1. No weight is lost or made up: the centroids add up to exactly what was received.
+2. The minimum and the maximum are exactly the lowest and the highest number received.
+3. Asking for a higher percentile never gives a lower answer.
+4. Neighboring centroids merge only when the size limit at their rank allows it, so the rarest values are never blurred.
+5. No percentile or average is NaN, or outside the range of the numbers received.
+6. Input that's refused leaves the digest as it was.
