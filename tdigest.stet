@@ -2,3 +2,12 @@
 // both tails.
 
 pub module
+
+import ./centroids
+import ./floats
+
+pub type Weight = centroids.Weight
+
+pub type Finite = floats.Finite
+
+pub type Centroid = centroids.Centroid

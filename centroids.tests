@@ -1,0 +1,32 @@
+fn exact(mean: Finite, weight: Weight = 1) -> Centroid { Centroid { mean, weight, is_exact: true } }
+
+fn compressed(items: [Centroid], compression: Compression) -> List<Centroid> {
+  compress(items, items.sum(item => item.weight), compression)
+}
+
+test "the limit is set by the nearer end" {
+  expect fits_limit(2, 100, 5000, 100) and fits_limit(2, 5000, 100, 100)
+  expect not fits_limit(2, 99, 5000, 100) and not fits_limit(2, 5000, 99, 100)
+  expect not fits_limit(Int.max_value(), Int.max_value(), Int.max_value(), Int.max_value())
+}
+
+test "centroids are big in the middle and tiny at the ends" {
+  items = List.filled_by(30, i => exact(F64(i)))
+  expect compressed(items, 2).map(each => each.weight) == [1, 1, 2, 4, 8, 7, 3, 2, 1, 1]
+}
+
+test "a merged centroid has the weighted mean, and is exact only if its numbers are equal" {
+  low = exact(-9.0, 10)
+  high = exact(9.0, 10)
+  mixed = Centroid { mean: 2.0, weight: 4, is_exact: false }
+  expect compressed([low, exact(1.0, 3), exact(5.0), high], 2) == [low, mixed, high]
+  expect compressed([low, exact(1.0, 3), exact(1.0), high], 2) == [low, exact(1.0, 4), high]
+  expect not compressed([low, mixed, exact(2.0), high], 2)[1].is_exact
+}
+
+test "a number that's heavier than the limit stays whole and alone" {
+  items = [exact(0.0, 5), exact(1.0), exact(2.0, 1000), exact(3.0), exact(4.0, 5)]
+  expect compressed(items, 2) == items
+}
+
+expect compressed([], 100) == []

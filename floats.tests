@@ -1,0 +1,12 @@
+const largest = F64.max_value()
+
+expect blend(0.0, 3, 8.0, 1) == 2.0
+expect blend(-largest, 1, largest, 1) == 0.0
+
+test "a blend of equal numbers is that number" (x: Finite, a: u32, b: u32) {
+  expect blend(x, Int(a) + 1, x, Int(b) + 1) == x
+}
+
+test "a light outlier still counts beside a very heavy number" {
+  expect blend(-1e30, 1, 0.0, 1_000_000_000_000_000_000).is_near(-1e12, 1.0)
+}
