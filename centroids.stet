@@ -49,6 +49,8 @@ pub fn compress(items: [Centroid], total: Int, compression: Compression) -> List
       or has_at_rank(items, result[at], weight_of(result[..at]))
   }
 
+  claim if keeps_detail(items, compression) { keeps_detail(result, compression) }
+
   // No neighbors are left that could have merged.
   claim every at in 1..result.size { not pair_fits_at(result, at, total, compression) }
 
@@ -81,6 +83,56 @@ pub fn compress(items: [Centroid], total: Int, compression: Compression) -> List
   out
 }
 
+// Combines two ordered lists into one, without merging any centroids.
+pub fn interleave(a: [Centroid], b: [Centroid]) -> List<Centroid> {
+  proved require in_order(a) and in_order(b)
+
+  claim weight_of(result) == weight_of(a) + weight_of(b) and in_order(result)
+  claim is_permutation(result, a + b)
+
+  // A centroid only gains weight on each side, so its limit can't shrink.
+  claim every compression: Compression {
+    if keeps_detail(a, compression) and keeps_detail(b, compression) {
+      keeps_detail(result, compression)
+    }
+  }
+
+  var out = List<Centroid>(), i = 0, j = 0
+  out.reserve(a.size + b.size)
+  while i < a.size or j < b.size {
+    decreases a.size + b.size - i - j
+    invariant 0 <= i <= a.size and 0 <= j <= b.size
+    invariant weight_of(out) == weight_of(a[..i]) + weight_of(b[..j])
+    invariant is_permutation(out, a[..i] + b[..j])
+    invariant in_order(out)
+    invariant if i < a.size {
+      every item in out { item.mean <= a[i].mean }
+    }
+
+    invariant if j < b.size {
+      every item in out { item.mean <= b[j].mean }
+    }
+
+    invariant every compression: Compression {
+      if keeps_detail(a, compression) and keeps_detail(b, compression) {
+        every at in 0..out.size {
+          out[at].is_exact or fits_at(out, at, weight_of(a) + weight_of(b), compression)
+        }
+      }
+    }
+
+    if j == b.size or (i < a.size and a[i].mean <= b[j].mean) {
+      out.push(a[i])
+      i += 1
+    } else {
+      out.push(b[j])
+      j += 1
+    }
+  }
+
+  out
+}
+
 // The claims are written in terms of these definitions.
 
 pub spec fn weight_of(items: [Centroid]) -> Int { items.sum(item => item.weight) }
@@ -103,6 +155,13 @@ pub spec fn fits_at(items: [Centroid], at: Int, total: Int, compression: Int) ->
   within_limit(weight, below, total - below - weight, compression)
 }
 
+// Whether every centroid that blurs different numbers together is within the limit at its rank.
+pub spec fn keeps_detail(items: [Centroid], compression: Int) -> Bool {
+  every at in 0..items.size {
+    items[at].is_exact or fits_at(items, at, weight_of(items), compression)
+  }
+}
+
 // Whether the centroid at this index and the one before it would be within the limit together.
 pub spec fn pair_fits_at(items: [Centroid], at: Int, total: Int, compression: Int) -> Bool {
   require 1 <= at < items.size
@@ -117,4 +176,22 @@ pub spec fn has_at_rank(items: [Centroid], centroid: Centroid, rank: Int) -> Boo
   any at in 0..items.size {
     identical(items[at], centroid) and weight_of(items[..at]) == rank
   }
+}
+
+// Whether these are the lowest and the highest mean in the list.
+pub spec fn has_range(items: [Centroid], low: F64, high: F64) -> Bool {
+  (every item in items { low <= item.mean <= high })
+    and (any item in items { item.mean == low })
+    and any item in items { item.mean == high }
+}
+
+// Once a list is in order, its range is at its ends.
+pub proof fn ends_are_range(ordered: [Centroid], items: [Centroid], low: F64, high: F64) {
+  require in_order(ordered), is_permutation(ordered, items)
+
+  claim if has_range(items, low, high) {
+    ordered.size > 0 and ordered[0].mean == low and ordered[ordered.size - 1].mean == high
+  }
+
+  prove if has_range(items, low, high) { has_range(ordered, low, high) }
 }

@@ -30,3 +30,8 @@ test "a number that's heavier than the limit stays whole and alone" {
 }
 
 expect compressed([], 100) == []
+
+test "interleaving is the same as sorting both lists together" (a: [Centroid], b: [Centroid]) {
+  ordered = interleave(a.sorted_by(each => each.mean), b.sorted_by(each => each.mean))
+  expect ordered == (a + b).sorted_by(each => each.mean)
+}

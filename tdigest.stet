@@ -3,11 +3,112 @@
 
 pub module
 
-import ./centroids
+import ./centroids {
+  compress, ends_are_range, has_range, in_order, interleave, keeps_detail, weight_of,
+}
 import ./floats
 
-pub type Weight = centroids.Weight
-
 pub type Finite = floats.Finite
-
+pub type Weight = centroids.Weight
+pub type Compression = centroids.Compression
 pub type Centroid = centroids.Centroid
+
+// A fold visits every centroid, so it waits for at least as many numbers, and at least this many.
+const smallest_batch = 2048
+
+pub type Problem = not_finite | negative_weight | too_heavy
+
+Problem is Shown {
+  fn text(self) -> Text {
+    match self {
+      :not_finite => "a digest can't hold a NaN or an infinity"
+      :negative_weight => "a weight can't be negative"
+      :too_heavy => "a digest's total weight can't be over {Int.max_value()}"
+    }
+  }
+}
+
+pub type Digest {
+  pub readonly compression: Compression,
+  pub readonly weight: Int,  // The total that was received.
+  folded: List<Centroid>,
+  buffer: List<Centroid>,  // The numbers since the last fold, in the order that they came.
+  lowest: F64,             // These two are infinite while the digest is empty.
+  highest: F64,
+}
+  claim @weight == weight_of(@folded) + weight_of(@buffer)
+  claim in_order(@folded) and keeps_detail(@folded, @compression)
+  claim every item in @buffer { item.is_exact }
+  claim if @weight == 0 {
+    @lowest == F64.infinity() and @highest == -F64.infinity()
+  } else {
+    has_range(@folded + @buffer, @lowest, @highest)
+  }
+
+// Makes an empty digest. No merged centroid will have more than 1/compression of the weight.
+pub fn Digest.new(compression: Compression = 100) -> Digest {
+  claim result.weight == 0 and result.compression == compression
+
+  Digest {
+    compression,
+    weight: 0,
+    folded: [],
+    buffer: [],
+    lowest: F64.infinity(),
+    highest: -F64.infinity(),
+  }
+}
+
+// Adds a number, which counts as many times as its weight says.
+pub fn Digest.add(edit self, value: F64, weight: Int = 1) fails Problem {
+  claim succeeds == (value.is_finite() and 0 <= weight <= Int.max_value() - old @weight)
+  claim @compression == old @compression
+  claim if fails or weight == 0 {
+    identical(self, old self)
+  } else {
+    @weight == old @weight + weight
+      and @min() == min((old self).min() else value, value)
+      and @max() == max((old self).max() else value, value)
+  }
+
+  if not value.is_finite() { fail :not_finite }
+  if weight < 0 { fail :negative_weight }
+  if weight == 0 { return }
+  @weight = @weight.checked_add(weight) else fail :too_heavy
+  @lowest = min(@lowest, value)
+  @highest = max(@highest, value)
+  @buffer.push(Centroid { mean: value, weight, is_exact: true })
+  if @buffer.size >= max(smallest_batch, @folded.size) { @fold() }
+}
+
+fn Digest.fold(edit self) {
+  claim identical(self, Digest { ..old self, folded: @folded, buffer: @buffer })
+
+  @folded = @centroids()
+  @buffer.clear()
+}
+
+// Returns the lowest number that was received, or none if the digest is empty.
+pub fn Digest.min(self) -> F64? {
+  if @weight == 0 { none } else { @lowest }
+}
+
+// Returns the highest number that was received, or none if the digest is empty.
+pub fn Digest.max(self) -> F64? {
+  if @weight == 0 { none } else { @highest }
+}
+
+// Returns the centroids from lowest to highest, with the buffered numbers folded in.
+pub fn Digest.centroids(self) -> List<Centroid> {
+  claim weight_of(result) == @weight and in_order(result) and keeps_detail(result, @compression)
+  claim result.is_empty() == (@weight == 0)
+  claim if @weight > 0 {
+    result[0].mean == @lowest and result[result.size - 1].mean == @highest
+  }
+
+  incoming = @buffer.sorted_by(item => item.mean)
+  items = interleave(@folded, incoming)
+  prove is_permutation(items, @folded + @buffer)
+  proof ends_are_range(items, @folded + @buffer, @lowest, @highest)
+  compress(items, @weight, @compression)
+}

@@ -1,0 +1,50 @@
+import random
+
+type Order = rising | falling | shuffled
+
+test "an empty digest has no range and no centroids" {
+  digest = Digest.new()
+  expect digest.weight == 0 and digest.min() is none and digest.max() is none
+  expect digest.centroids() == []
+}
+
+test "a few numbers are kept as they are" {
+  var digest = Digest.new()
+  digest.add(7.5)
+  digest.add(-2.0, weight: 3)
+  digest.add(99.0, weight: 0)
+  expect digest.weight == 4 and digest.min() == -2.0 and digest.max() == 7.5
+  expect digest.centroids().map(each => (each.mean, each.weight)) == [(-2.0, 3), (7.5, 1)]
+}
+
+test "a refused number changes nothing" {
+  var digest = Digest.new()
+  digest.add(1.0, Int.max_value() - 1)
+  before = digest
+  expect digest.add(each(F64.nan(), F64.infinity(), -F64.infinity())) fails :not_finite
+  expect digest.add(5.0, -1) fails :negative_weight
+  expect digest.add(5.0, 2) fails :too_heavy
+  expect digest == before
+
+  digest.add(5.0)
+  expect digest.weight == Int.max_value()
+}
+
+test "a long stream keeps its weight, its range and each of its rarest numbers" {
+  var values = List.filled_by(30_000, i => F64(i)), rng = random.new(1), digest = Digest.new()
+  match each(Order.all) {
+    :rising => {}
+    :falling => values.reverse()
+    :shuffled => rng.shuffle(edit values)
+  }
+
+  for value in values { digest.add(value) }
+  found = digest.centroids()
+  expect found.sum(each => each.weight) == 30_000
+  expect digest.min() == 0.0 and digest.max() == 29_999.0
+  expect digest.buffer.size < smallest_batch and found.size < 1100
+  expect found.all(each => each.weight <= 300)
+  for i in 0..100 {
+    expect found[i].mean == F64(i) and found[found.size - 1 - i].mean == F64(29_999 - i)
+  }
+}
