@@ -16,7 +16,7 @@ pub type Centroid = centroids.Centroid
 // A fold visits every centroid, so it waits for at least as many numbers, and at least this many.
 const smallest_batch = 2048
 
-pub type Problem = not_finite | negative_weight | too_heavy
+pub type Problem = not_finite | negative_weight | too_heavy | too_coarse
 
 Problem is Shown {
   fn text(self) -> Text {
@@ -24,6 +24,7 @@ Problem is Shown {
       :not_finite => "a digest can't hold a NaN or an infinity"
       :negative_weight => "a weight can't be negative"
       :too_heavy => "a digest's total weight can't be over {Int.max_value()}"
+      :too_coarse => "a digest can't take in one that has a lower compression"
     }
   }
 }
@@ -79,6 +80,31 @@ pub fn Digest.add(edit self, value: F64, weight: Int = 1) fails Problem {
   @highest = max(@highest, value)
   @buffer.push(Centroid { mean: value, weight, is_exact: true })
   if @buffer.size >= max(smallest_batch, @folded.size) { @fold() }
+}
+
+// Adds all that another digest received. One with a lower compression is refused, since its
+// centroids could be over this one's size limit, and can't be split again.
+pub fn Digest.merge(edit self, other: Digest) fails Problem {
+  claim succeeds
+    == (other.compression >= @compression and old @weight + other.weight <= Int.max_value())
+  claim @compression == old @compression
+  claim if fails or other.weight == 0 {
+    identical(self, old self)
+  } else {
+    @weight == old @weight + other.weight
+      and @lowest == min(old @lowest, other.lowest)
+      and @highest == max(old @highest, other.highest)
+  }
+
+  if other.compression < @compression { fail :too_coarse }
+  if other.weight == 0 { return }
+  @weight = @weight.checked_add(other.weight) else fail :too_heavy
+  @lowest = min(@lowest, other.lowest)
+  @highest = max(@highest, other.highest)
+  prove keeps_detail(other.folded, @compression)
+  @folded = interleave(@folded, other.folded)
+  @buffer.extend(other.buffer)
+  @fold()
 }
 
 fn Digest.fold(edit self) {

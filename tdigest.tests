@@ -48,3 +48,39 @@ test "a long stream keeps its weight, its range and each of its rarest numbers" 
     expect found[i].mean == F64(i) and found[found.size - 1 - i].mean == F64(29_999 - i)
   }
 }
+
+fn digest_of(values: [F64], compression: Compression = 100) -> Digest {
+  var digest = Digest.new(compression)
+  for value in values { digest.add(value) }
+  digest
+}
+
+test "workers' digests merge into one with all their weight and their rarest numbers" {
+  var all = Digest.new()
+  for worker in 0..4 {
+    all.merge(digest_of(List.filled_by(3000, i => F64(i * 4 + worker))))
+  }
+
+  found = all.centroids()
+  expect all.weight == 12_000 and found.sum(each => each.weight) == 12_000
+  expect all.min() == 0.0 and all.max() == 11_999.0 and found.size < 1000
+  for i in 0..100 { expect found[i].mean == F64(i) }
+}
+
+test "an empty digest merges either way" {
+  var empty = Digest.new(), full = digest_of([3.0, 1.0])
+  full.merge(empty)
+  empty.merge(full)
+  expect full == digest_of([3.0, 1.0]) and empty.centroids() == full.centroids()
+}
+
+test "a finer digest can be merged in, and a coarser or too heavy one changes nothing" {
+  var digest = digest_of([1.0]), heavy = Digest.new()
+  heavy.add(2.0, Int.max_value())
+  expect digest.merge(heavy) fails :too_heavy
+  expect digest.merge(digest_of([2.0], 99)) fails :too_coarse
+  expect digest == digest_of([1.0])
+
+  digest.merge(digest_of([2.0], 101))
+  expect digest.weight == 2 and digest.compression == 100
+}
