@@ -10,3 +10,6 @@ test "a blend of equal numbers is that number" (x: Finite, a: u32, b: u32) {
 test "a light outlier still counts beside a very heavy number" {
   expect blend(-1e30, 1, 0.0, 1_000_000_000_000_000_000).is_near(-1e12, 1.0)
 }
+
+expect interpolate(2.0, 10.0, 0.25) == 4.0
+expect interpolate(-largest, largest, 0.5) == 0.0 and interpolate(-largest, largest, 1.0) == largest

@@ -7,11 +7,16 @@ import ./centroids {
   compress, ends_are_range, has_range, in_order, interleave, keeps_detail, weight_of,
 }
 import ./floats
+import ./summary { summarize }
+
+pub type PercentDigits = summary.PercentDigits
 
 pub type Finite = floats.Finite
 pub type Weight = centroids.Weight
 pub type Compression = centroids.Compression
 pub type Centroid = centroids.Centroid
+pub type Percent = summary.Percent
+pub type Summary = summary.Summary
 
 // A fold visits every centroid, so it waits for at least as many numbers, and at least this many.
 const smallest_batch = 2048
@@ -137,4 +142,21 @@ pub fn Digest.centroids(self) -> List<Centroid> {
   prove is_permutation(items, @folded + @buffer)
   proof ends_are_range(items, @folded + @buffer, @lowest, @highest)
   compress(items, @weight, @compression)
+}
+
+// Returns a snapshot that answers questions, or none if the digest is empty. Making one costs about
+// as much as a fold, so keep it for all your questions.
+pub fn Digest.summary(self) -> Summary? {
+  claim (result is none) == (@weight == 0)
+  claim if result is some(made) {
+    made.weight == @weight and made.min == @min() and made.max == @max()
+  }
+
+  if @weight == 0 { none } else { summarize(@centroids()) }
+}
+
+// Converts a float to a Percent, rounded to 12 places. Returns none if that isn't from 0 to 100.
+// A literal such as 99.9 needs no conversion.
+pub fn to_percent(value: F64) -> Percent? {
+  Percent.of(try PercentDigits.from_float(value, :half_even))
 }

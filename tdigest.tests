@@ -84,3 +84,16 @@ test "a finer digest can be merged in, and a coarser or too heavy one changes no
   digest.merge(digest_of([2.0], 101))
   expect digest.weight == 2 and digest.compression == 100
 }
+
+test "a summary is of the numbers so far" {
+  var digest = Digest.new()
+  expect digest.summary() is none
+  for value in [3.0, 1.0, 2.0] { digest.add(value) }
+  snapshot = digest.summary() else panic("it isn't empty")
+  digest.add(9.0, 10)
+  expect snapshot.weight == 3 and snapshot.min == 1.0 and snapshot.max == 3.0
+  expect snapshot.percentile(50) == 2.0 and digest.summary()?.percentile(50) == 9.0
+}
+
+expect to_percent(99.9) == 99.9 and to_percent(100.0 / 3.0) == 33.333333333333
+expect [-0.1, 100.1, 1e300, F64.nan()].all(value => to_percent(value) is none)

@@ -1,0 +1,168 @@
+// Answers questions about a digest's numbers.
+//
+// Each centroid becomes a span of ranks, over which the value rises in a straight line. The line is
+// centered on the centroid's mean, so averages are kept, and it stops short of its neighbors'
+// lines, so the value never falls. Every answer is read from this one curve.
+
+import ./centroids { Centroid, in_order, weight_of }
+import ./floats { Finite, blend, interpolate, interpolate_rises }
+
+// It's a decimal so that 99.9% of 1,000 is exactly 999, and never a rounding error past it.
+pub type PercentDigits = Decimal(12)
+pub type Percent = PercentDigits where 0 <= it <= 100
+
+// A position is a rank in ticks. A unit of weight has as many ticks as 100% has units, so every
+// percent falls on a whole tick.
+const ticks = 100_000_000_000_000
+
+type Span { start: Int, end: Int, low: Finite, high: Finite } where 0 <= start < end and low <= high
+
+// A digest's numbers at one moment. It's never empty.
+pub type Summary {
+  pub readonly weight: Int,
+  pub readonly min: F64,
+  pub readonly max: F64,
+  spans: List<Span>,
+}
+  claim @spans.size >= 1 and is_curve(@spans)
+  claim @spans[@spans.size - 1].end == @weight
+  claim @spans[0].low == @spans[0].high == @min
+  claim @spans[@spans.size - 1].low == @spans[@spans.size - 1].high == @max
+
+pub fn summarize(items: [Centroid]) -> Summary {
+  proved require items.size >= 1 and in_order(items)
+
+  claim result.weight == weight_of(items)
+  claim result.min == items[0].mean and result.max == items[items.size - 1].mean
+
+  var spans = List<Span>(), start = 0, floor = items[0].mean
+  for at, item in items {
+    invariant spans.size == at and start == weight_of(items[..at]) and is_curve(spans)
+    invariant if at < items.size { floor <= items[at].mean }
+    invariant every span in spans { span.end <= start and span.high <= floor }
+    invariant if at == 0 {
+      floor == items[0].mean
+    } else {
+      spans[0].low == spans[0].high == items[0].mean and spans[at - 1].end == start
+    }
+
+    invariant if at == items.size {
+      spans[at - 1].low == spans[at - 1].high == items[at - 1].mean
+    }
+
+    ceiling = if at + 1 < items.size { border(item, items[at + 1]) } else { item.mean }
+    (low, high) = spread(item, floor, ceiling)
+    spans.push(Span { start, end: start + item.weight, low, high })
+    start += item.weight
+    floor = ceiling
+  }
+
+  Summary { weight: start, min: items[0].mean, max: items[items.size - 1].mean, spans }
+}
+
+// Estimates the value at which one centroid's numbers end and the next one's begin. The heavier
+// centroid gets more of the gap, and an exact one needs none of it.
+fn border(lower: Centroid, upper: Centroid) -> Finite {
+  require lower.mean <= upper.mean
+
+  claim lower.mean <= result <= upper.mean
+
+  if lower.is_exact { return lower.mean }
+  if upper.is_exact { return upper.mean }
+  blend(lower.mean, upper.weight, upper.mean, lower.weight)
+}
+
+// Returns the widest range that's centered on a centroid's mean and is inside its borders.
+fn spread(item: Centroid, floor: Finite, ceiling: Finite) -> (Finite, Finite) {
+  require floor <= item.mean <= ceiling
+
+  claim floor <= result.0 <= item.mean <= result.1 <= ceiling
+  claim if item.is_exact or item.mean == floor or item.mean == ceiling { result.0 == result.1 }
+
+  reach = if item.is_exact { 0.0 } else { min(item.mean - floor, ceiling - item.mean) }
+  (max(item.mean - reach, floor), min(item.mean + reach, ceiling))  // Rounding can overshoot.
+}
+
+// Estimates the lowest number that has at least this percent of the weight at or below it.
+pub fn Summary.percentile(self, percent: Percent) -> F64 {
+  claim @min <= result <= @max
+  claim if percent == 0 { result == @min }
+  claim if percent == 100 { result == @max }
+
+  position = @position_of(percent)
+  @spans[@span_at(position)].value_at(position)
+}
+
+fn Summary.position_of(self, percent: Percent) -> i128 {
+  claim 0 <= result <= @weight * ticks
+
+  i128(@weight) * percent.units
+}
+
+// Returns the index of the first span that reaches a position.
+fn Summary.span_at(self, position: i128) -> Int {
+  require 0 <= position <= in_ticks(@weight)
+
+  claim 0 <= result < @spans.size
+  claim @spans[result].start * ticks <= position <= @spans[result].end * ticks
+  claim if result > 0 { @spans[result].start * ticks < position }
+
+  @spans.partition_point(span => in_ticks(span.end) < position)
+}
+
+fn in_ticks(rank: Int) -> i128 { i128(rank) * ticks }
+
+fn Span.value_at(self, position: i128) -> F64 {
+  require in_ticks(@start) <= position <= in_ticks(@end)
+
+  claim @low <= result <= @high
+
+  interpolate(@low, @high, @fraction_at(position))
+}
+
+// Returns how far through this span a position is, from 0 to 1.
+fn Span.fraction_at(self, position: i128) -> F64 {
+  require in_ticks(@start) <= position <= in_ticks(@end)
+
+  claim 0.0 <= result <= 1.0
+
+  progress = Int((position - in_ticks(@start)) / (@end - @start))
+  prove 0 <= progress <= ticks
+  prove 0.0 <= F64(progress) <= 1e14
+  F64(progress) / ticks
+}
+
+// The spans cover the ranks from 0 up with no gap, and their values never fall.
+spec fn is_curve(spans: [Span]) -> Bool {
+  (every at, span in spans {
+    span.start == if at == 0 { 0 } else { spans[at - 1].end }
+  })
+    and every j in 0..spans.size {
+      every i in 0..j {
+        spans[i].end <= spans[j].start and spans[i].high <= spans[j].low
+      }
+    }
+}
+
+// Asking for a higher percentile never gives a lower answer.
+pub proof fn percentiles_rise(summary: Summary, lower: Percent, higher: Percent) {
+  require lower <= higher
+
+  claim summary.percentile(lower) <= summary.percentile(higher)
+
+  a = summary.position_of(lower)
+  b = summary.position_of(higher)
+  prove a <= b
+  prove summary.span_at(a) <= summary.span_at(b)
+  if summary.span_at(a) == summary.span_at(b) {
+    span = summary.spans[summary.span_at(a)]
+    fractions_rise(span, a, b)
+    interpolate_rises(span.low, span.high, span.fraction_at(a), span.fraction_at(b))
+  }
+}
+
+proof fn fractions_rise(span: Span, a: i128, b: i128) {
+  require span.start * ticks <= a <= b <= span.end * ticks
+
+  claim span.fraction_at(a) <= span.fraction_at(b)
+}

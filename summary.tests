@@ -1,0 +1,35 @@
+fn exact(mean: Finite, weight: Int = 1) -> Centroid { Centroid { mean, weight, is_exact: true } }
+fn mixed(mean: Finite, weight: Int) -> Centroid { Centroid { mean, weight, is_exact: false } }
+
+// The numbers from 1 to count, none of them merged.
+fn counting(count: Size) -> Summary { summarize(List.filled_by(count, i => exact(F64(i + 1)))) }
+
+// The middle centroids are spread over 0 to 20 and 20 to 80, at ranks 10 to 30 and 30 to 90.
+fn ramp() -> Summary {
+  summarize([exact(0.0, 10), mixed(10.0, 20), mixed(50.0, 60), exact(500.0, 10)])
+}
+
+test "a percentile of exact numbers is the one at the nearest rank" {
+  summary = counting(1000)
+  expect summary.percentile(0) == 1.0 and summary.percentile(100) == 1000.0
+  expect summary.percentile(50) == 500.0 and summary.percentile(50.000000000001) == 501.0
+  for tenths in 1..=1000 {
+    expect summary.percentile(PercentDigits.units(tenths * 100_000_000_000)) == F64(tenths)
+  }
+}
+
+test "a heavy number isn't smeared toward its neighbor" {
+  summary = summarize([exact(0.0, 1000), exact(100.0, 1000)])
+  expect summary.percentile(50) == 0.0 and summary.percentile(50.001) == 100.0
+}
+
+test "a merged centroid is spread evenly about its mean, and not toward a far outlier" {
+  percents: List<Percent> = [10, 15, 20, 30, 60, 90, 90.1]
+  expect percents.map(p => ramp().percentile(p)) == [0.0, 5.0, 10.0, 20.0, 50.0, 80.0, 500.0]
+}
+
+test "the rarest number is found beside the heaviest" {
+  summary = summarize([exact(-1.0), exact(0.0, Int.max_value() - 2), exact(1.0)])
+  expect summary.percentile(0) == -1.0 and summary.percentile(100) == 1.0
+  expect summary.percentile(99.999999999999) == 0.0
+}
