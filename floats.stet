@@ -49,3 +49,13 @@ pub proof fn interpolate_rises(low: Finite, high: Finite, a: F64, b: F64) {
     prove low * (1.0 - b) + high * a <= low * (1.0 - b) + high * b
   }
 }
+
+// Undoes interpolate: returns how far a value is from low to high, as a fraction.
+pub fn locate(low: Finite, high: Finite, value: F64) -> F64 {
+  require low < value <= high
+
+  // Halving is only for a width that overflows, since it would lose the tiniest numbers.
+  width = high - low
+  if not width.is_finite() { return (value / 2.0 - low / 2.0) / (high / 2.0 - low / 2.0) }
+  (value - low) / width
+}

@@ -13,3 +13,11 @@ test "a light outlier still counts beside a very heavy number" {
 
 expect interpolate(2.0, 10.0, 0.25) == 4.0
 expect interpolate(-largest, largest, 0.5) == 0.0 and interpolate(-largest, largest, 1.0) == largest
+
+expect locate(2.0, 10.0, 4.0) == 0.25 and locate(-largest, largest, 0.0) == 0.5
+expect locate(0.0, 5e-324, 5e-324) == 1.0
+
+test "a value is located at a fraction from 0 to 1" (a: Finite, b: Finite, c: Finite) {
+  [low, value, high] = [a, b, c].sorted() else never
+  if low < value { expect 0.0 <= locate(low, high, value) <= 1.0 }
+}

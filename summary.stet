@@ -5,11 +5,14 @@
 // lines, so the value never falls. Every answer is read from this one curve.
 
 import ./centroids { Centroid, in_order, weight_of }
-import ./floats { Finite, blend, interpolate, interpolate_rises }
+import ./floats { Finite, blend, interpolate, interpolate_rises, locate }
 
 // It's a decimal so that 99.9% of 1,000 is exactly 999, and never a rounding error past it.
 pub type PercentDigits = Decimal(12)
 pub type Percent = PercentDigits where 0 <= it <= 100
+
+// A value to compare with. It may be infinite.
+pub type Threshold = F64 where not it.is_nan()
 
 // A position is a rank in ticks. A unit of weight has as many ticks as 100% has units, so every
 // percent falls on a whole tick.
@@ -91,6 +94,27 @@ pub fn Summary.percentile(self, percent: Percent) -> F64 {
 
   position = @position_of(percent)
   @spans[@span_at(position)].value_at(position)
+}
+
+// Estimates the share of the weight that's strictly below a value, from 0 to 1.
+pub fn Summary.share_below(self, value: Threshold) -> F64 {
+  claim 0.0 <= result <= 1.0
+  claim if value <= @min { result == 0.0 }
+  claim if value > @max { result == 1.0 }
+
+  span = @spans.get(@spans.partition_point(each => each.high < value)) else return 1.0
+  before = share_of(span.start, @weight)
+  if value <= span.low { return before }
+  interpolate(before, share_of(span.end, @weight), locate(span.low, span.high, value))
+}
+
+fn share_of(part: Int, whole: Int) -> F64 {
+  require 0 <= part <= whole, whole >= 1
+
+  claim 0.0 <= result <= 1.0
+
+  prove 0.0 <= F64(part) <= F64(whole) and 1.0 <= F64(whole) <= 1e19
+  F64(part) / F64(whole)
 }
 
 fn Summary.position_of(self, percent: Percent) -> i128 {

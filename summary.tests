@@ -33,3 +33,19 @@ test "the rarest number is found beside the heaviest" {
   expect summary.percentile(0) == -1.0 and summary.percentile(100) == 1.0
   expect summary.percentile(99.999999999999) == 0.0
 }
+
+test "the share below a number leaves out that number" {
+  values = [-F64.infinity(), 1.0, 1.5, 2.0, 4.0, 4.5, F64.infinity()]
+  expect values.map(x => counting(4).share_below(x)) == [0.0, 0.0, 0.25, 0.25, 0.75, 1.0, 1.0]
+}
+
+test "inside a merged centroid, the share below undoes a percentile" {
+  for percent in 11..=90 {
+    value = ramp().percentile(Percent(percent))
+
+    // A percentile is placed to within 1e-14 of its span.
+    expect ramp().share_below(value).is_near(F64(percent) / 100.0, 1e-14)
+  }
+
+  expect ramp().share_below(300.0) == 0.9
+}

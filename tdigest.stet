@@ -16,6 +16,7 @@ pub type Weight = centroids.Weight
 pub type Compression = centroids.Compression
 pub type Centroid = centroids.Centroid
 pub type Percent = summary.Percent
+pub type Threshold = summary.Threshold
 pub type Summary = summary.Summary
 
 // A fold visits every centroid, so it waits for at least as many numbers, and at least this many.
