@@ -4,6 +4,7 @@
 // centered on the centroid's mean, so averages are kept, and it stops short of its neighbors'
 // lines, so the value never falls. Every answer is read from this one curve.
 
+import math { ExactSum }
 import ./centroids { Centroid, in_order, weight_of }
 import ./floats { Finite, blend, interpolate, interpolate_rises, locate }
 
@@ -17,6 +18,11 @@ pub type Threshold = F64 where not it.is_nan()
 // A position is a rank in ticks. A unit of weight has as many ticks as 100% has units, so every
 // percent falls on a whole tick.
 const ticks = 100_000_000_000_000
+
+// A span is divided into more steps than a float can tell apart, so counting whole ones is
+// harmless.
+const steps_per_tick = 4096
+const steps = ticks * steps_per_tick
 
 type Span { start: Int, end: Int, low: Finite, high: Finite } where 0 <= start < end and low <= high
 
@@ -108,6 +114,39 @@ pub fn Summary.share_below(self, value: Threshold) -> F64 {
   interpolate(before, share_of(span.end, @weight), locate(span.low, span.high, value))
 }
 
+// Estimates the mean of the weight between two percentiles, as in `trimmed_mean(5, 95)`. If they're
+// equal, it returns that percentile.
+pub fn Summary.trimmed_mean(self, from: Percent, to: Percent) -> F64 {
+  require from <= to
+
+  tested claim @percentile(from) <= result <= @percentile(to)
+
+  if from == to { return @percentile(from) }
+  start = @position_of(from)
+  end = @position_of(to)
+
+  // Weights are scaled by a power of two, which is exact, to total less than 1. So the sum can't
+  // overflow.
+  (total, exponent) = in_weight(end - start).frexp()
+  var sum = ExactSum.new()
+  for span in @spans[@span_at(start)..=@span_at(end)] {
+    first = max(start, in_ticks(span.start))
+    last = min(end, in_ticks(span.end))
+    sum.add_product(span.value_at((first + last) / 2), in_weight(last - first).ldexp(-exponent))
+  }
+
+  (sum.value() / total).clamp(@percentile(from), @percentile(to))  // Rounding can overshoot.
+}
+
+// Returns the mean of all the numbers. Merging keeps it, apart from rounding.
+pub fn Summary.mean(self) -> F64 { @trimmed_mean(0, 100) }
+
+// Estimates the mean of the highest few percent, such as the slowest 1% of requests.
+pub fn Summary.top_mean(self, percent: Percent) -> F64 { @trimmed_mean(100 - percent, 100) }
+
+// Estimates the mean of the lowest few percent, such as the worst 5% of daily returns.
+pub fn Summary.bottom_mean(self, percent: Percent) -> F64 { @trimmed_mean(0, percent) }
+
 fn share_of(part: Int, whole: Int) -> F64 {
   require 0 <= part <= whole, whole >= 1
 
@@ -136,24 +175,23 @@ fn Summary.span_at(self, position: i128) -> Int {
 
 fn in_ticks(rank: Int) -> i128 { i128(rank) * ticks }
 
+fn in_weight(length: i128) -> F64 { F64(length) / ticks }
+
 fn Span.value_at(self, position: i128) -> F64 {
   require in_ticks(@start) <= position <= in_ticks(@end)
 
   claim @low <= result <= @high
 
-  interpolate(@low, @high, @fraction_at(position))
+  interpolate(@low, @high, share_of(@progress_at(position), steps))
 }
 
-// Returns how far through this span a position is, from 0 to 1.
-fn Span.fraction_at(self, position: i128) -> F64 {
+// Returns how far through this span a position is, in steps.
+fn Span.progress_at(self, position: i128) -> Int {
   require in_ticks(@start) <= position <= in_ticks(@end)
 
-  claim 0.0 <= result <= 1.0
+  claim 0 <= result <= steps
 
-  progress = Int((position - in_ticks(@start)) / (@end - @start))
-  prove 0 <= progress <= ticks
-  prove 0.0 <= F64(progress) <= 1e14
-  F64(progress) / ticks
+  Int((position - in_ticks(@start)) * steps_per_tick / (@end - @start))
 }
 
 // The spans cover the ranks from 0 up with no gap, and their values never fall.
@@ -180,13 +218,32 @@ pub proof fn percentiles_rise(summary: Summary, lower: Percent, higher: Percent)
   prove summary.span_at(a) <= summary.span_at(b)
   if summary.span_at(a) == summary.span_at(b) {
     span = summary.spans[summary.span_at(a)]
-    fractions_rise(span, a, b)
-    interpolate_rises(span.low, span.high, span.fraction_at(a), span.fraction_at(b))
+    (near, far) = (span.progress_at(a), span.progress_at(b))
+    progress_rises(span, a, b)
+    shares_rise(near, far, steps)
+    interpolate_rises(span.low, span.high, share_of(near, steps), share_of(far, steps))
   }
 }
 
-proof fn fractions_rise(span: Span, a: i128, b: i128) {
+proof fn progress_rises(span: Span, a: i128, b: i128) {
   require span.start * ticks <= a <= b <= span.end * ticks
 
-  claim span.fraction_at(a) <= span.fraction_at(b)
+  claim span.progress_at(a) <= span.progress_at(b)
+
+  start = span.start * ticks
+  quotients_rise((a - start) * steps_per_tick, (b - start) * steps_per_tick, span.end - span.start)
+}
+
+proof fn quotients_rise(a: Int, b: Int, divisor: Int) {
+  require 0 <= a <= b, divisor >= 1
+
+  claim a / divisor <= b / divisor
+}
+
+proof fn shares_rise(a: Int, b: Int, whole: Int) {
+  require 0 <= a <= b <= whole, 1 <= whole <= Int.max_value()
+
+  claim share_of(a, whole) <= share_of(b, whole)
+
+  prove 0.0 <= F64(a) <= F64(b) <= F64(whole) and 1.0 <= F64(whole) <= 1e19
 }

@@ -42,10 +42,33 @@ test "the share below a number leaves out that number" {
 test "inside a merged centroid, the share below undoes a percentile" {
   for percent in 11..=90 {
     value = ramp().percentile(Percent(percent))
-
-    // A percentile is placed to within 1e-14 of its span.
-    expect ramp().share_below(value).is_near(F64(percent) / 100.0, 1e-14)
+    expect ramp().share_below(value).is_near(F64(percent) / 100.0, 1e-15)
   }
 
   expect ramp().share_below(300.0) == 0.9
+}
+
+test "means of exact numbers" {
+  summary = counting(100)
+  expect summary.mean() == 50.5 and summary.trimmed_mean(10, 20) == 15.5
+  expect summary.top_mean(5) == 98.0 and summary.bottom_mean(5) == 3.0
+  expect summary.bottom_mean(2.5) == (1.0 + 2.0 + 3.0 / 2.0) / 2.5
+}
+
+test "the mean of no weight is the percentile there" {
+  summary = counting(100)
+  expect summary.top_mean(0) == 100.0 and summary.bottom_mean(0) == 1.0
+  expect summary.trimmed_mean(42, 42) == 42.0
+}
+
+test "a whole centroid counts as its mean, and part of one as that part of its line" {
+  expect ramp().mean() == (10.0 * 20.0 + 50.0 * 60.0 + 500.0 * 10.0) / 100.0
+  expect ramp().trimmed_mean(30, 60) == 35.0
+  expect ramp().top_mean(20) == (75.0 + 500.0) / 2.0
+}
+
+test "a mean doesn't overflow, or lose a small number between large ones" {
+  largest = F64.max_value()
+  expect summarize([exact(largest, 1000), exact(largest, 7)]).mean() == largest
+  expect summarize([exact(-largest, 5), exact(11.0), exact(largest, 5)]).mean() == 1.0
 }
