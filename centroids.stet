@@ -133,6 +133,35 @@ pub fn interleave(a: [Centroid], b: [Centroid]) -> List<Centroid> {
   out
 }
 
+// Returns the total weight of centroids from outside, or none if a digest couldn't hold them.
+pub fn checked_weight(items: [Centroid], compression: Compression) -> Int? {
+  claim (result is not none)
+    == (weight_of(items) <= Int.max_value()
+      and in_order(items)
+      and keeps_detail(items, compression))
+  claim if result is some(total) { total == weight_of(items) }
+
+  var total = 0
+  for at, item in items {
+    invariant total == weight_of(items[..at])
+
+    total = try total.checked_add(item.weight)
+  }
+
+  var below = 0
+  for at, item in items {
+    invariant below == weight_of(items[..at]) and in_order(items[..at])
+    invariant every i in 0..at { items[i].is_exact or fits_at(items, i, total, compression) }
+
+    if at > 0 and items[at - 1].mean > item.mean { return none }
+    above = total - below - item.weight
+    if not item.is_exact and not fits_limit(item.weight, below, above, compression) { return none }
+    below += item.weight
+  }
+
+  total
+}
+
 // The claims are written in terms of these definitions.
 
 pub spec fn weight_of(items: [Centroid]) -> Int { items.sum(item => item.weight) }

@@ -3,8 +3,11 @@
 
 pub module
 
+import bytes { Bytes }
+import json { Json }
 import ./centroids {
-  compress, ends_are_range, has_range, in_order, interleave, keeps_detail, weight_of,
+  checked_weight, compress, ends_are_range, has_range, in_order, interleave, keeps_detail,
+  weight_of,
 }
 import ./floats
 import ./summary { summarize }
@@ -154,6 +157,25 @@ pub fn Digest.summary(self) -> Summary? {
   }
 
   if @weight == 0 { none } else { summarize(@centroids()) }
+}
+
+// A digest as it's sent to another process, in JSON or bytes.
+pub data Saved { compression: Compression, centroids: List<Centroid> }
+
+pub Digest is Json, Bytes
+
+pub Digest is StandIn {
+  rejection = "must have centroids that are in order, within the size limit and not too heavy"
+
+  fn stand_in(self) -> Saved { Saved { compression: @compression, centroids: @centroids() } }
+
+  fn from_stand_in(take saved: Saved) -> Digest? {
+    Saved { compression, centroids: folded } = take saved
+    weight = try checked_weight(folded, compression)
+    if folded.is_empty() { return Digest.new(compression) }
+    (lowest, highest) = (folded[0].mean, folded[folded.size - 1].mean)
+    Digest { compression, weight, folded, buffer: [], lowest, highest }
+  }
 }
 
 // Converts a float to a Percent, rounded to 12 places. Returns none if that isn't from 0 to 100.

@@ -97,3 +97,40 @@ test "a summary is of the numbers so far" {
 
 expect to_percent(99.9) == 99.9 and to_percent(100.0 / 3.0) == 33.333333333333
 expect [-0.1, 100.1, 1e300, F64.nan()].all(value => to_percent(value) is none)
+
+test "a digest reads back from JSON and from bytes with the same centroids" {
+  var digest = digest_of(List.filled_by(each(0, 1, 3000), i => F64(i).sqrt()), 20)
+  if each(false, true) { digest.add(F64.max_value(), Int.max_value() - digest.weight) }
+  from_bytes = bytes.try_decode<Digest>(bytes.encode(digest)) else panic("it was just written")
+  for back in [json.decode<Digest>(json.encode(digest)), from_bytes] {
+    expect back.centroids() == digest.centroids() and back.compression == 20
+    expect back.weight == digest.weight
+      and back.min() == digest.min()
+      and back.max() == digest.max()
+  }
+}
+
+fn json_of(compression: Int, items: [(Str, Int, Bool)]) -> Text {
+  parts = items.map(
+    ((mean, weight, is_exact)) => "\{\"mean\":{mean},\"weight\":{weight},\"is_exact\":{is_exact}}"
+  )
+  "\{\"compression\":{compression},\"centroids\":[{parts.join(",")}]}"
+}
+
+expect json.encode(digest_of([2.5, 1.5])) == json_of(100, [("1.5", 1, true), ("2.5", 1, true)])
+
+test "a digest that breaks a rule isn't read" {
+  expect json.decode<Digest>(json_of(2, [("1", 5, true), ("2", 5, false), ("3", 5, true)])).weight
+    == 15
+  for text in [
+    json_of(2, [("1", 5, true), ("2", 6, false), ("3", 5, true)]),
+    json_of(2, [("1", 1, false)]),
+    json_of(2, [("2", 1, true), ("1", 1, true)]),
+    json_of(2, [("1", Int.max_value(), true), ("2", 1, true)]),
+    json_of(2, [("1", 0, true)]),
+    json_of(2, [("1e999", 1, true)]),
+    json_of(0, []),
+  ] {
+    expect json.try_decode<Digest>(text) is none
+  }
+}
