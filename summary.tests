@@ -72,3 +72,10 @@ test "a mean doesn't overflow, or lose a small number between large ones" {
   expect summarize([exact(largest, 1000), exact(largest, 7)]).mean() == largest
   expect summarize([exact(-largest, 5), exact(11.0), exact(largest, 5)]).mean() == 1.0
 }
+
+test "a centroid can spread over every float" {
+  largest = F64.max_value()
+  summary = summarize([exact(-largest, 25), mixed(0.0, 50), exact(largest, 25)])
+  expect summary.percentile(50) == 0.0 and summary.share_below(0.0) == 0.5
+  expect summary.mean() == 0.0 and (summary.trimmed_mean(50, 75) / largest).is_near(0.5, 1e-15)
+}

@@ -1,0 +1,171 @@
+// Compares the digest with a plain model that keeps every number, using only what a caller can.
+
+import json
+import random
+import tdigest { Compression, Digest, Finite, Percent, Summary, to_percent }
+
+data Sample { value: F64, weight: Int }
+
+// The samples are in order of value.
+type Model { samples: List<Sample>, weight: Int }
+
+fn model_of(samples: [Sample]) -> Model {
+  kept = samples.filter(each => each.weight > 0).sorted_by(each => each.value)
+  Model { samples: kept, weight: kept.sum(each => each.weight) }
+}
+
+fn Model.percentile(self, percent: Percent) -> F64 {
+  var seen = 0
+  for sample in @samples {
+    seen += sample.weight
+    if Percent(100).units * i128(seen) >= percent.units * i128(@weight) { return sample.value }
+  }
+
+  panic("the model is empty")
+}
+
+fn Model.share_below(self, value: F64) -> F64 {
+  F64(@samples.sum(each => if each.value < value { each.weight } else { 0 })) / F64(@weight)
+}
+
+fn Model.trimmed_mean(self, from: Percent, to: Percent) -> F64 {
+  (start, end) = (F64(from) / 100.0 * F64(@weight), F64(to) / 100.0 * F64(@weight))
+  var seen = 0.0, mean = 0.0
+  for sample in @samples {
+    overlap = min(end, seen + F64(sample.weight)) - max(start, seen)
+    if overlap > 0.0 { mean += sample.value * (overlap / (end - start)) }
+    seen += F64(sample.weight)
+  }
+
+  mean
+}
+
+fn digest_of(samples: [Sample], compression: Compression = 100) -> Digest {
+  var digest = Digest.new(compression)
+  for sample in samples { digest.add(sample.value, sample.weight) }
+  digest
+}
+
+fn summary_of(digest: Digest) -> Summary { digest.summary() else panic("the digest is empty") }
+
+test "with too high a compression to merge, every answer is the model's" (
+  pairs: [(i8, u8)],
+  a: Percent,
+  b: Percent,
+  threshold: i8,
+) {
+  samples = pairs.map(((value, weight)) => Sample { value: F64(value), weight })
+  model = model_of(samples)
+  if model.weight == 0 { return }
+  summary = summary_of(digest_of(samples, Int.max_value()))
+  (from, to) = (min(a, b), max(a, b))
+  expect summary.percentile(a) == model.percentile(a)
+  expect summary.share_below(F64(threshold)) == model.share_below(F64(threshold))
+
+  // The model's ranks are floats, so it's only a good judge of a range that isn't tiny.
+  if to - from >= 0.01 {
+    expect summary.trimmed_mean(from, to).is_near(model.trimmed_mean(from, to), 1e-8)
+  }
+}
+
+type Coarse = Int where 1 <= it <= 8
+type Step = add(Finite, u32) | merge(List<(Finite, u8)>) | send
+
+test "the rules hold for any floats, through adds, merges and trips through JSON" (
+  compression: Coarse,
+  steps: [Step],
+  percents: [Percent],
+  thresholds: [Finite],
+) {
+  var digest = Digest.new(compression), samples = List<Sample>()
+  for step in steps {
+    match step {
+      :add(value, weight) => {
+        digest.add(value, weight)
+        samples.push(Sample { value, weight })
+      }
+      :merge(pairs) => {
+        batch = pairs.map(((value, weight)) => Sample { value, weight })
+        digest.merge(digest_of(batch, compression))
+        samples.extend(batch)
+      }
+      :send => digest = json.decode<Digest>(json.encode(digest))
+    }
+  }
+
+  model = model_of(samples)
+  expect digest.centroids().sum(each => each.weight) == model.weight
+  if model.weight == 0 { return }
+  summary = summary_of(digest)
+  expect summary.min == model.percentile(0) and summary.max == model.percentile(100)
+
+  // These are close to the means, so that some fall inside a centroid's span.
+  inside = percents.map(p => summary.percentile(p))
+  shares = (inside + thresholds).sorted().map(value => summary.share_below(value))
+  expect shares.is_sorted() and shares.all(share => 0.0 <= share <= 1.0)
+
+  ordered = percents.sorted()
+  expect ordered.map(p => summary.percentile(p)).is_sorted()
+  for at, to in ordered {
+    expect summary.min <= summary.trimmed_mean(ordered[at / 2], to) <= summary.max
+  }
+
+  size = max(summary.min.abs(), summary.max.abs())
+  mean = model.trimmed_mean(0, 100).clamp(summary.min, summary.max)  // Its sum may overflow.
+  expect (summary.mean() - mean).abs() <= size * 1e-12 + 1e-300
+}
+
+type Shape = uniform | long_tail | two_peaks | rising | falling | closing_in | weighted
+
+fn samples_of(shape: Shape, count: Size) -> List<Sample> {
+  var rng = random.new(7)
+  List.filled_by(count, i => {
+    value = match shape {
+      :uniform | :weighted => rng.float()
+      :long_tail => (2.0 * rng.normal()).exp()
+      :two_peaks => rng.normal() + if rng.chance(0.3) { 1000.0 } else { 0.0 }
+      :rising => F64(i)
+      :falling => F64(-i)
+      :closing_in => F64(if i % 2 == 0 { count - i } else { i - count })
+    }
+
+    Sample { value, weight: if shape is :weighted { rng.between(1, 20) } else { 1 } }
+  })
+}
+
+// An error is measured in rank, as a part of the distance to the nearer end.
+test "estimates are close, from one digest or from many merged" {
+  shape = each(Shape.all)
+  samples = samples_of(shape, 40_000)
+  var digest = Digest.new()
+  for part in samples.chunks(each(40_000, 1000)) { digest.merge(digest_of(part)) }
+  summary = summary_of(digest)
+  model = model_of(samples)
+
+  for tail in [0.1, 0.5, 1.0, 5.0, 10.0, 25.0, 30.0, 50.0] {
+    for wanted in [tail, 100.0 - tail] {
+      percent = to_percent(wanted) else never
+      allowed = 0.03 * tail / 100.0
+      expect model.share_below(summary.percentile(percent)).is_near(wanted / 100.0, allowed)
+      truth = model.percentile(percent)
+      expect summary.share_below(truth).is_near(model.share_below(truth), allowed)
+    }
+  }
+
+  // When numbers close in from both sides, an early centroid joins some from across the gap that's
+  // filled later. That moves them out of the tails, by as much as the size limit of 1% allows.
+  allowed = if shape is :closing_in { 0.01 } else { 0.002 }
+  ranges: List<(Percent, Percent)> = [(0, 1), (0, 5), (5, 95), (95, 100), (99, 100), (0, 100)]
+  for (from, to) in ranges {
+    width = model.percentile(to) - model.percentile(from)
+    expect summary.trimmed_mean(from, to).is_near(model.trimmed_mean(from, to), width * allowed)
+  }
+}
+
+test "a few repeated values come back as themselves, away from the steps between them" {
+  var rng = random.new(3)
+  samples = List.filled_by(40_000, _ => Sample { value: F64(rng.below(5) * 100), weight: 1 })
+  summary = summary_of(digest_of(samples))
+  percents: List<Percent> = [1, 10, 30, 50, 70, 90, 99]
+  expect percents.map(p => summary.percentile(p)) == [0.0, 0.0, 100.0, 200.0, 300.0, 400.0, 400.0]
+}
