@@ -1,0 +1,42 @@
+// Times the digest on a long-tailed stream. The argument is how many numbers to add.
+
+import random
+import tdigest { Digest, to_percent }
+
+// The numbers are made in advance and reused, so that making them isn't timed.
+const pool_size = 1 << 20
+
+fn nanos_each(start: MonotonicTime, count: Int) -> Text {
+  ((Clock.monotonic() - start).float_seconds() * 1e9 / F64(count)).to_fixed(1)
+}
+
+fn main() -> u8 {
+  [arg] = Env.args() else return usage()
+  count = arg.to_int() else return usage()
+  if count < 1 { return usage() }
+  var rng = random.new(1), digest = Digest.new()
+  pool = List.filled_by(pool_size, _ => rng.normal().exp())
+
+  var start = Clock.monotonic()
+  for i in 0..count { digest.add(pool[i % pool_size]) }
+  Console.print("add: {nanos_each(start, count)} ns, {digest.centroids().size} centroids")
+
+  var all = Digest.new()
+  start = Clock.monotonic()
+  for _ in 0..1000 { all.merge(digest) }
+  Console.print("merge: {nanos_each(start, 1000)} ns, {all.centroids().size} centroids")
+
+  summary = digest.summary() else panic("at least one number was added")
+  percents = List.filled_by(1000, _ => to_percent(rng.float() * 100.0) else never)
+  var sum = 0.0
+  start = Clock.monotonic()
+  for i in 0..1_000_000 { sum += summary.percentile(percents[i % 1000]) }
+  Console.print("percentile: {nanos_each(start, 1_000_000)} ns, averaging {sum / 1e6}")
+  Console.print("weight: {summary.weight}, 99th percentile: {summary.percentile(99).to_fixed(1)}")
+  0
+}
+
+fn usage() -> u8 {
+  Log.line("usage: bench COUNT")
+  2
+}
