@@ -20,6 +20,7 @@ pub fn fits_limit(weight: Int, below: Int, above: Int, compression: Compression)
 
 fn joined(low: Centroid, high: Centroid) -> Centroid {
   require low.mean <= high.mean
+  proved require low.weight + high.weight <= Int.max_value()
 
   claim low.mean <= result.mean <= high.mean
   claim result.weight == low.weight + high.weight

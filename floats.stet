@@ -10,6 +10,9 @@ pub fn blend(low: Finite, low_weight: Int, high: Finite, high_weight: Int) -> Fi
 
   // The weights become shares first, since a number times its weight could overflow.
   total = F64(low_weight) + F64(high_weight)
+  prove 1.0 <= F64(low_weight) <= 1e19 and 1.0 <= F64(high_weight) <= 1e19
+  prove F64(low_weight) <= total and F64(high_weight) <= total and total.is_finite()
+  prove 0.0 <= F64(low_weight) / total <= 1.0 and 0.0 <= F64(high_weight) / total <= 1.0
   mean = low * (F64(low_weight) / total) + high * (F64(high_weight) / total)
   mean.clamp(low, high)  // Rounding can leave it just outside.
 }
@@ -17,7 +20,8 @@ pub fn blend(low: Finite, low_weight: Int, high: Finite, high_weight: Int) -> Fi
 // Returns the number that's this fraction of the way from low to high. Each operation here moves
 // one way as the fraction grows, so rounding can't make the result fall. That isn't so for blend.
 pub fn interpolate(low: Finite, high: Finite, fraction: F64) -> Finite {
-  require low <= high, 0.0 <= fraction <= 1.0
+  proved require low <= high
+  require 0.0 <= fraction <= 1.0
 
   claim low <= result <= high
 
@@ -54,8 +58,45 @@ pub proof fn interpolate_rises(low: Finite, high: Finite, a: F64, b: F64) {
 pub fn locate(low: Finite, high: Finite, value: F64) -> F64 {
   require low < value <= high
 
-  // Halving is only for a width that overflows, since it would lose the tiniest numbers.
+  claim 0.0 <= result <= 1.0
+
   width = high - low
-  if not width.is_finite() { return (value / 2.0 - low / 2.0) / (high / 2.0 - low / 2.0) }
-  (value - low) / width
+  if width.is_finite() {
+    prove 0.0 <= value - low <= width
+    prove width > 0.0
+    return (value - low) / width
+  }
+
+  // Halving is only for a width that overflows, since it would lose the tiniest numbers.
+  (start, middle, end) = (low * 0.5, value * 0.5, high * 0.5)
+  prove start <= middle <= end
+  prove 0.0 <= middle - start <= end - start
+  proof half_width_fits(low, high)
+  (middle - start) / (end - start)
+}
+
+const largest = 1.7976931348623157e308
+
+// When a width overflows, half of it can be divided by.
+proof fn half_width_fits(low: Finite, high: Finite) {
+  require low < high, not (high - low).is_finite()
+
+  claim (high * 0.5 - low * 0.5).is_finite() and high * 0.5 - low * 0.5 > 0.0
+
+  prove -largest * 0.5 <= low * 0.5 and high * 0.5 <= largest * 0.5
+
+  differences_rise(high * 0.5, low * 0.5, largest * 0.5, -largest * 0.5)
+  prove high >= 1.0 or low <= -1.0
+  prove low <= 0.0 <= high
+  prove low * 0.5 <= 0.0 <= high * 0.5
+  prove high * 0.5 >= 0.5 or low * 0.5 <= -0.5
+}
+
+proof fn differences_rise(a: Finite, b: Finite, higher_a: Finite, lower_b: Finite) {
+  require a <= higher_a, lower_b <= b
+
+  claim a - b <= higher_a - lower_b
+
+  prove a - b <= higher_a - b
+  prove higher_a - b <= higher_a - lower_b
 }

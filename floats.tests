@@ -1,5 +1,3 @@
-const largest = F64.max_value()
-
 expect blend(0.0, 3, 8.0, 1) == 2.0
 expect blend(-largest, 1, largest, 1) == 0.0
 

@@ -39,7 +39,7 @@ pub type Summary {
   claim @spans[@spans.size - 1].low == @spans[@spans.size - 1].high == @max
 
 pub fn summarize(items: [Centroid]) -> Summary {
-  proved require items.size >= 1 and in_order(items)
+  proved require items.size >= 1 and in_order(items) and weight_of(items) <= Int.max_value()
 
   claim result.weight == weight_of(items)
   claim result.min == items[0].mean and result.max == items[items.size - 1].mean
@@ -111,7 +111,9 @@ pub fn Summary.share_below(self, value: Threshold) -> F64 {
   span = @spans.get(@spans.partition_point(each => each.high < value)) else return 1.0
   before = share_of(span.start, @weight)
   if value <= span.low { return before }
-  interpolate(before, share_of(span.end, @weight), locate(span.low, span.high, value))
+  after = share_of(span.end, @weight)
+  prove before <= after by { shares_rise(span.start, span.end, @weight) }
+  interpolate(before, after, locate(span.low, span.high, value))
 }
 
 // Estimates the mean of the weight between two percentiles, as in `trimmed_mean(5, 95)`. If they're
