@@ -1,6 +1,6 @@
 // Centroids, and the rule for when neighbors may merge.
 
-import ./floats { Finite, blend }
+import ./floats { Finite, blend, keys_keep_order, order_key }
 
 pub type Weight = Int where it >= 1
 
@@ -79,6 +79,21 @@ pub fn compress(items: [Centroid], total: Int, compression: Compression) -> List
       below += out[last].weight
       out.push(items[done])
     }
+  }
+
+  out
+}
+
+// Sorting is most of the cost of adding a number, and it's faster by an integer key.
+pub fn sorted_by_mean(items: [Centroid]) -> List<Centroid> {
+  claim in_order(result) and is_permutation(result, items)
+
+  var out = copy items
+  out.sort_by_int(item => order_key(item.mean))
+  prove every j in 0..out.size {
+    every i in 0..j { out[i].mean <= out[j].mean }
+  } by {
+    keys_keep_order(out[i].mean, out[j].mean)
   }
 
   out

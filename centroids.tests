@@ -35,3 +35,7 @@ test "interleaving is the same as sorting both lists together" (a: [Centroid], b
   ordered = interleave(a.sorted_by(each => each.mean), b.sorted_by(each => each.mean))
   expect ordered == (a + b).sorted_by(each => each.mean)
 }
+
+test "sorting by the integer key puts the means in order" (items: [Centroid]) {
+  expect sorted_by_mean(items).map(each => each.mean) == items.map(each => each.mean).sorted()
+}

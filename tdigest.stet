@@ -9,7 +9,7 @@ import bytes { Bytes }
 import json { Json }
 import ./centroids {
   checked_weight, compress, ends_are_range, has_range, in_order, interleave, keeps_detail,
-  weight_of,
+  sorted_by_mean, weight_of,
 }
 import ./floats
 import ./summary { summarize }
@@ -143,8 +143,7 @@ pub fn Digest.centroids(self) -> List<Centroid> {
     result[0].mean == @lowest and result[result.size - 1].mean == @highest
   }
 
-  incoming = @buffer.sorted_by(item => item.mean)
-  items = interleave(@folded, incoming)
+  items = interleave(@folded, sorted_by_mean(@buffer))
   prove is_permutation(items, @folded + @buffer)
   proof ends_are_range(items, @folded + @buffer, @lowest, @highest)
   compress(items, @weight, @compression)
