@@ -103,8 +103,10 @@ pub fn Digest.merge(edit self, other: Digest) fails Problem {
     identical(self, old self)
   } else {
     @weight == old @weight + other.weight
-      and @lowest == min(old @lowest, other.lowest)
-      and @highest == max(old @highest, other.highest)
+      and other.min() is some(low)
+      and @min() == min((old self).min() else low, low)
+      and other.max() is some(high)
+      and @max() == max((old self).max() else high, high)
   }
 
   if other.compression < @compression { fail :too_coarse }
