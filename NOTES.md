@@ -12,3 +12,10 @@
 4. Neighboring centroids merge only when the size limit at their rank allows it, so the rarest values are never blurred.
 5. No percentile or average is NaN, or outside the range of the numbers received.
 6. Input that's refused leaves the digest as it was.
+
+## Other rules
+- The mean of a range with no width is the percentile there, so `top_mean(0)` is the maximum.
+- A number that's heavier than the size limit stays as one exact centroid, and is never split.
+- A merge keeps the compression of the digest that's merged into.
+- Asking a digest for a summary or its centroids doesn't change it. One that's written and read back has had its buffer folded, so its later estimates can differ slightly from the original's.
+- 0.0 and -0.0 count as the same number.

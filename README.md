@@ -1,3 +1,74 @@
 # tdigest
 
-A t-digest for Stet. It summarizes weighted numbers as small clusters, with the finest detail at both tails.
+A t-digest for Stet. It summarizes a stream of weighted numbers as small clusters, called centroids, with the finest detail at both tails. It estimates percentiles, the share below a value, trimmed means and tail averages. You don't need to know the range beforehand, and digests from separate workers can be merged.
+
+Add it to your program with `stet add PATH/TO/THIS/FOLDER stats/tdigest`.
+
+```stet
+import stats/tdigest { Digest }
+
+fn main() {
+  var digest = Digest.new(), other = Digest.new()
+  for ms in 1..=990 { digest.add(F64(ms)) }
+  other.add(5000.0, weight: 10)
+  digest.merge(other)
+
+  summary = digest.summary() else return  // An empty digest has none.
+  Console.print("{summary.percentile(99)}")  // 990
+  Console.print("{summary.top_mean(2)}")  // 2992.75
+  Console.print("{summary.share_below(1000.0)}")  // 0.99
+}
+```
+
+demo/main.stet is a longer example, in which workers send their digests as JSON. Run it with `stet run demo/main.stet`.
+
+## Calls
+
+| On a `Digest` | What it does |
+|-|-|
+| `Digest.new(compression = 100)` | Makes an empty digest. A higher compression is closer, and larger. |
+| `add(value, weight = 1)` | Adds a number. A weight is a whole number, and 0 adds nothing. It fails with `:not_finite`, with `:negative_weight`, or with `:too_heavy` if the total wouldn't fit in an Int. |
+| `merge(other)` | Adds all that another digest received. It fails with `:too_coarse` if that one has a lower compression, or with `:too_heavy`. |
+| `weight`, `min()`, `max()` | The exact total weight and range. An empty digest has no range. |
+| `centroids()` | The centroids in order. Each has a `mean` and a `weight`, and `is_exact` if all its numbers are equal. |
+| `summary()` | A snapshot that answers the questions below, or none if the digest is empty. Keep it for all your questions. |
+
+A Digest can be written and read with `json` or `bytes`.
+
+| On a `Summary` | What it returns |
+|-|-|
+| `percentile(p)` | The lowest number with at least p% of the weight at or below it. So the median of 1, 2, 3 and 4 is 2. |
+| `share_below(value)` | The share of the weight that's strictly below a value, from 0 to 1. |
+| `trimmed_mean(from, to)` | The mean of the weight between two percentiles, as in `trimmed_mean(5, 95)`. |
+| `top_mean(p)`, `bottom_mean(p)` | The mean of the highest or the lowest p%. |
+| `mean()`, `weight`, `min`, `max` | The same, for all the numbers. |
+
+A percent is a decimal from 0 to 100 with up to 12 places. Write a literal such as `99.9`, or convert a float with `to_percent(x)`, which returns none if it's out of range. It's a caller's mistake, and panics, to pass a compression below 1, a NaN to `share_below`, or a `from` that's above `to`.
+
+## Accuracy and size
+
+A merged centroid weighs at most `2 * min(weight below it, weight above it) / compression`. By default that's 1% of the total in the middle, and the lowest and highest 100 numbers are kept exactly.
+
+On the test streams, a percentile's rank is off by less than 3% of its distance to the nearer end, so the 99th is between the true 98.97th and 99.03rd. As with any t-digest, that isn't guaranteed for every order of arrival. Where the data has a wide gap, a centroid can straddle it, and a percentile there can be a value that never occurred.
+
+The number of centroids grows with the logarithm of the weight. A billion numbers made about 2,200, at 24 bytes each. On one machine, bench/main.stet took about 40 ns to add a number, 40 ns for a percentile and 40 µs for a merge.
+
+## What's proved
+
+- The centroids' weights add up to exactly the weight received, through any adds and merges.
+- The minimum and the maximum are exact, and are the 0th and the 100th percentile. Every other percentile is between them.
+- In one summary, a higher percentile never gives a lower answer, even by a rounding error.
+- Neighbors merge only when the size limit at their rank allows it, and a fold leaves none that could have merged. A centroid that isn't exact stays within its limit through later adds and merges.
+- `add` and `merge` fail in just the cases above, and then change nothing.
+- A digest that's read from outside has its centroids in order, and those that aren't exact within their limits. That's checked on every read.
+- The share below a value is from 0 to 1. It's 0 up to the minimum, and 1 above the maximum.
+- The package's own code doesn't overflow or index out of range.
+
+## What's only tested
+
+These are compared with a model that keeps every number, or with worked examples:
+
+- How close the estimates are, and that they're exact while nothing has merged.
+- That a centroid has the right mean, and says rightly whether it's exact.
+- That an average is between its two percentiles, and that the share below never falls as the value rises.
+- That a digest reads back from JSON or bytes with the same centroids.
