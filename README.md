@@ -49,7 +49,7 @@ A percent is a decimal from 0 to 100 with up to 12 places. Write a literal such 
 
 A merged centroid weighs at most `2 * min(weight below it, weight above it) / compression`. By default that's 1% of the total in the middle, and the lowest and highest 100 numbers are kept exactly.
 
-On the test streams, a percentile's rank is off by less than 3% of its distance to the nearer end, so the 99th is between the true 98.97th and 99.03rd. As with any t-digest, that isn't guaranteed for every order of arrival. Where the data has a wide gap, a centroid can straddle it, and a percentile there can be a value that never occurred.
+On the test streams, from the 0.1st percentile to the 99.9th, the rank is off by less than 3% of its distance to the nearer end, so the 99th is between the true 98.97th and 99.03rd. As with any t-digest, that isn't guaranteed for every order of arrival. Where the data has a wide gap, a centroid can straddle it, and a percentile there can be a value that never occurred.
 
 The number of centroids grows with the logarithm of the weight. A billion numbers made about 2,200, at 24 bytes each. On one machine, bench/main.stet took about 40 ns to add a number, 40 ns for a percentile and 40 µs for a merge.
 

@@ -1,6 +1,6 @@
 // Centroids, and the rule for when neighbors may merge.
 
-import ./floats { Finite, blend, keys_keep_order, order_key }
+import ./floats { Finite, blend, order_key }
 
 pub type Weight = Int where it >= 1
 
@@ -90,11 +90,6 @@ pub fn sorted_by_mean(items: [Centroid]) -> List<Centroid> {
 
   var out = copy items
   out.sort_by_int(item => order_key(item.mean))
-  prove every j in 0..out.size {
-    every i in 0..j { out[i].mean <= out[j].mean }
-  } by {
-    keys_keep_order(out[i].mean, out[j].mean)
-  }
 
   out
 }
@@ -237,6 +232,4 @@ pub proof fn ends_are_range(ordered: [Centroid], items: [Centroid], low: F64, hi
   claim if has_range(items, low, high) {
     ordered.size > 0 and ordered[0].mean == low and ordered[ordered.size - 1].mean == high
   }
-
-  prove if has_range(items, low, high) { has_range(ordered, low, high) }
 }

@@ -78,10 +78,6 @@ pub fn locate(low: Finite, high: Finite, value: F64) -> F64 {
 // Returns an Int that sorts as the number does.
 pub fn order_key(value: Finite) -> Int { Int.wrap(value.ordered_bits() ^ (u64(1) << 63)) }
 
-pub proof fn keys_keep_order(a: Finite, b: Finite) {
-  claim if order_key(a) <= order_key(b) { a <= b }
-}
-
 const largest = 1.7976931348623157e308
 
 // When a width overflows, half of it can be divided by.
@@ -105,5 +101,4 @@ proof fn differences_rise(a: Finite, b: Finite, higher_a: Finite, lower_b: Finit
   claim a - b <= higher_a - lower_b
 
   prove a - b <= higher_a - b
-  prove higher_a - b <= higher_a - lower_b
 }

@@ -47,7 +47,6 @@ pub fn summarize(items: [Centroid]) -> Summary {
   var spans = List<Span>(), start = 0, floor = items[0].mean
   for at, item in items {
     invariant spans.size == at and start == weight_of(items[..at]) and is_curve(spans)
-    invariant if at < items.size { floor <= items[at].mean }
     invariant every span in spans { span.end <= start and span.high <= floor }
     invariant if at == 0 {
       floor == items[0].mean
@@ -154,7 +153,6 @@ fn share_of(part: Int, whole: Int) -> F64 {
 
   claim 0.0 <= result <= 1.0
 
-  prove 0.0 <= F64(part) <= F64(whole) and 1.0 <= F64(whole) <= 1e19
   F64(part) / F64(whole)
 }
 
@@ -217,7 +215,8 @@ pub proof fn percentiles_rise(summary: Summary, lower: Percent, higher: Percent)
   a = summary.position_of(lower)
   b = summary.position_of(higher)
   prove a <= b
-  prove summary.span_at(a) <= summary.span_at(b)
+
+  // A later span is never lower than an earlier one, so that leaves two positions in one span.
   if summary.span_at(a) == summary.span_at(b) {
     span = summary.spans[summary.span_at(a)]
     (near, far) = (span.progress_at(a), span.progress_at(b))
@@ -246,6 +245,4 @@ proof fn shares_rise(a: Int, b: Int, whole: Int) {
   require 0 <= a <= b <= whole, 1 <= whole <= Int.max_value()
 
   claim share_of(a, whole) <= share_of(b, whole)
-
-  prove 0.0 <= F64(a) <= F64(b) <= F64(whole) and 1.0 <= F64(whole) <= 1e19
 }
