@@ -24,6 +24,7 @@ fn joined(low: Centroid, high: Centroid) -> Centroid {
 
   claim low.mean <= result.mean <= high.mean
   claim result.weight == low.weight + high.weight
+  claim result.is_exact == (low.is_exact and high.is_exact and low.mean == high.mean)
 
   Centroid {
     mean: blend(low.mean, low.weight, high.mean, high.weight),
@@ -52,6 +53,9 @@ pub fn compress(items: [Centroid], total: Int, compression: Compression) -> List
 
   claim if keeps_detail(items, compression) { keeps_detail(result, compression) }
 
+  // A blurred number never passes for an exact one.
+  claim stands_for(result, items)
+
   // No neighbors are left that could have merged.
   claim every at in 1..result.size { not pair_fits_at(result, at, total, compression) }
 
@@ -70,6 +74,9 @@ pub fn compress(items: [Centroid], total: Int, compression: Compression) -> List
     }
 
     invariant every at in 1..out.size { not pair_fits_at(out, at, total, compression) }
+    invariant every value: Finite {
+      exact_weight(out, value) <= exact_weight(items[..done], value)
+    }
 
     last = out.size - 1
     weight = out[last].weight + items[done].weight
@@ -176,6 +183,17 @@ pub fn checked_weight(items: [Centroid], compression: Compression) -> Int? {
 // The claims are written in terms of these definitions.
 
 pub spec fn weight_of(items: [Centroid]) -> Int { items.sum(item => item.weight) }
+
+// The weight that the centroids say is at exactly this value.
+pub spec fn exact_weight(items: [Centroid], value: F64) -> Int {
+  items.sum(item => if item.is_exact and item.mean == value { item.weight } else { 0 })
+}
+
+// Whether the kept centroids are a fair record of those that were given: they never say that more
+// weight is at exactly some value than was given there.
+pub spec fn stands_for(kept: [Centroid], given: [Centroid]) -> Bool {
+  every value: Finite { exact_weight(kept, value) <= exact_weight(given, value) }
+}
 
 pub spec fn in_order(items: [Centroid]) -> Bool {
   every j in 0..items.size {

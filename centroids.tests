@@ -21,7 +21,12 @@ test "a merged centroid has the weighted mean, and is exact only if its numbers 
   mixed = Centroid { mean: 2.0, weight: 4, is_exact: false }
   expect compressed([low, exact(1.0, 3), exact(5.0), high], 2) == [low, mixed, high]
   expect compressed([low, exact(1.0, 3), exact(1.0), high], 2) == [low, exact(1.0, 4), high]
-  expect not compressed([low, mixed, exact(2.0), high], 2)[1].is_exact
+
+  // Equal means aren't enough, whichever side the blurred centroid is on.
+  for pair in [[mixed, exact(2.0)], [exact(2.0), mixed], [mixed, mixed]] {
+    blurred = Centroid { ..mixed, weight: pair[0].weight + pair[1].weight }
+    expect compressed([low, pair[0], pair[1], high], 2) == [low, blurred, high]
+  }
 }
 
 test "a number that's heavier than the limit stays whole and alone" {

@@ -9,7 +9,7 @@ import bytes { Bytes }
 import json { Json }
 import ./centroids {
   checked_weight, compress, ends_are_range, has_range, in_order, interleave, keeps_detail,
-  sorted_by_mean, weight_of,
+  sorted_by_mean, stands_for, weight_of,
 }
 import ./floats
 import ./summary { summarize }
@@ -81,6 +81,10 @@ pub fn Digest.add(edit self, value: F64, weight: Int = 1) fails Problem {
     @weight == old @weight + weight
       and @min() == min((old self).min() else value, value)
       and @max() == max((old self).max() else value, value)
+      and stands_for(
+        @held(),
+        (old self).held() + [Centroid { mean: value, weight, is_exact: true }],
+      )
   }
 
   if not value.is_finite() { fail :not_finite }
@@ -107,6 +111,7 @@ pub fn Digest.merge(edit self, other: Digest) fails Problem {
       and @min() == min((old self).min() else low, low)
       and other.max() is some(high)
       and @max() == max((old self).max() else high, high)
+      and stands_for(@held(), (old self).held() + other.held())
   }
 
   if other.compression < @compression { fail :too_coarse }
@@ -122,10 +127,14 @@ pub fn Digest.merge(edit self, other: Digest) fails Problem {
 
 fn Digest.fold(edit self) {
   claim identical(self, Digest { ..old self, folded: @folded, buffer: @buffer })
+  claim stands_for(@held(), (old self).held())
 
   @folded = @centroids()
   @buffer.clear()
 }
+
+// All that the digest keeps, for claims to use.
+pub spec fn Digest.held(self) -> [Centroid] { @folded + @buffer }
 
 // Returns the lowest number that was received, or none if the digest is empty.
 pub fn Digest.min(self) -> F64? {
@@ -140,6 +149,7 @@ pub fn Digest.max(self) -> F64? {
 // Returns the centroids from lowest to highest, with the buffered numbers folded in.
 pub fn Digest.centroids(self) -> List<Centroid> {
   claim weight_of(result) == @weight and in_order(result) and keeps_detail(result, @compression)
+  claim stands_for(result, @held())
   claim result.is_empty() == (@weight == 0)
   claim if @weight > 0 {
     result[0].mean == @lowest and result[result.size - 1].mean == @highest
