@@ -56,8 +56,7 @@ pub fn compress(items: [Centroid], total: Int, compression: Compression) -> List
   // A blurred number never passes for an exact one.
   claim stands_for(result, items)
 
-  // No neighbors are left that could have merged.
-  claim every at in 1..result.size { not pair_fits_at(result, at, total, compression) }
+  claim is_compact(result, compression)
 
   if items.is_empty() { return [] }
 
@@ -227,6 +226,11 @@ pub spec fn pair_fits_at(items: [Centroid], at: Int, total: Int, compression: In
   below = weight_of(items[..at - 1])
   weight = items[at - 1].weight + items[at].weight
   within_limit(weight, below, total - below - weight, compression)
+}
+
+// Whether no neighbors are left that could have merged.
+pub spec fn is_compact(items: [Centroid], compression: Int) -> Bool {
+  every at in 1..items.size { not pair_fits_at(items, at, weight_of(items), compression) }
 }
 
 // Whether the list has this centroid, with exactly this much weight before it.

@@ -8,8 +8,8 @@ must only panic explicitly
 import bytes { Bytes }
 import json { Json }
 import ./centroids {
-  checked_weight, compress, ends_are_range, has_range, in_order, interleave, keeps_detail,
-  sorted_by_mean, stands_for, weight_of,
+  checked_weight, compress, ends_are_range, has_range, in_order, interleave, is_compact,
+  keeps_detail, sorted_by_mean, stands_for, weight_of,
 }
 import ./floats
 import ./summary { summarize }
@@ -57,9 +57,13 @@ pub type Digest {
     has_range(@folded + @buffer, @lowest, @highest)
   }
 
+  claim every pub method {
+    if (old self).is_small() { @is_small() }
+  }
+
 // Makes an empty digest. No merged centroid will have more than 1/compression of the weight.
 pub fn Digest.new(compression: Compression = 100) -> Digest {
-  claim result.weight == 0 and result.compression == compression
+  claim result.weight == 0 and result.compression == compression and result.is_small()
 
   Digest {
     compression,
@@ -112,6 +116,7 @@ pub fn Digest.merge(edit self, other: Digest) fails Problem {
       and other.max() is some(high)
       and @max() == max((old self).max() else high, high)
       and stands_for(@held(), (old self).held() + other.held())
+      and @is_small()
   }
 
   if other.compression < @compression { fail :too_coarse }
@@ -122,12 +127,13 @@ pub fn Digest.merge(edit self, other: Digest) fails Problem {
   prove keeps_detail(other.folded, @compression)
   @folded = interleave(@folded, other.folded)
   @buffer.extend(other.buffer)
+  prove stands_for(@held(), (old self).held() + other.held())
   @fold()
 }
 
 fn Digest.fold(edit self) {
   claim identical(self, Digest { ..old self, folded: @folded, buffer: @buffer })
-  claim stands_for(@held(), (old self).held())
+  claim stands_for(@held(), (old self).held()) and @is_small()
 
   @folded = @centroids()
   @buffer.clear()
@@ -135,6 +141,11 @@ fn Digest.fold(edit self) {
 
 // All that the digest keeps, for claims to use.
 pub spec fn Digest.held(self) -> [Centroid] { @folded + @buffer }
+
+// Whether the digest has no neighbors that could have merged, and its buffer isn't due for a fold.
+pub spec fn Digest.is_small(self) -> Bool {
+  is_compact(@folded, @compression) and @buffer.size < max(smallest_batch, @folded.size)
+}
 
 // Returns the lowest number that was received, or none if the digest is empty.
 pub fn Digest.min(self) -> F64? {
@@ -149,7 +160,7 @@ pub fn Digest.max(self) -> F64? {
 // Returns the centroids from lowest to highest, with the buffered numbers folded in.
 pub fn Digest.centroids(self) -> List<Centroid> {
   claim weight_of(result) == @weight and in_order(result) and keeps_detail(result, @compression)
-  claim stands_for(result, @held())
+  claim stands_for(result, @held()) and is_compact(result, @compression)
   claim result.is_empty() == (@weight == 0)
   claim if @weight > 0 {
     result[0].mean == @lowest and result[result.size - 1].mean == @highest
@@ -183,6 +194,11 @@ pub Digest is StandIn {
   fn stand_in(self) -> Saved { Saved { compression: @compression, centroids: @centroids() } }
 
   fn from_stand_in(take saved: Saved) -> Digest? {
+    // What a digest wrote is compact. Any other centroids are kept as they came, until a fold.
+    claim if result is some(digest) and is_compact(saved.centroids, saved.compression) {
+      digest.is_small()
+    }
+
     Saved { compression, centroids: folded } = take saved
     weight = try checked_weight(folded, compression)
     if folded.is_empty() { return Digest.new(compression) }

@@ -134,3 +134,28 @@ test "a digest that breaks a rule isn't read" {
     expect json.try_decode<Digest>(text) is none
   }
 }
+
+test "a coordinator stays small, however many digests it's sent" {
+  is_sent = each(false, true)  // A digest that was sent has no buffer.
+  var all = Digest.new(10)
+  for worker in 0..100 {
+    part = digest_of(List.filled_by(100, i => F64(i * 100 + worker)), 10)
+    all.merge(if is_sent { json.decode<Digest>(json.encode(part)) } else { part })
+    expect all.folded.size + all.buffer.size < 150
+  }
+
+  expect all.weight == 10_000
+}
+
+test "a digest stays small, however heavy it gets" {
+  weight = each(1, 1_000_000, Int.max_value() / 10_000)
+  var digest = Digest.new(10), rng = random.new(2)
+  for _ in 0..10_000 { digest.add(rng.float(), weight) }
+  expect digest.folded.size < 150 and digest.centroids().size < 150
+}
+
+test "centroids from outside that could have merged are merged by the next fold" {
+  var all = Digest.new(2)
+  all.merge(json.decode<Digest>(json_of(2, List.filled(30, ("7", 1, true)))))
+  expect all.folded.map(each => each.weight) == [1, 1, 2, 4, 8, 7, 3, 2, 1, 1]
+}
