@@ -12,6 +12,7 @@ import ./centroids {
   keeps_detail, sorted_by_mean, stands_for, weight_of,
 }
 import ./floats
+import ./size { compact_is_short }
 import ./summary { summarize }
 
 pub type PercentDigits = summary.PercentDigits
@@ -145,6 +146,19 @@ pub spec fn Digest.held(self) -> [Centroid] { @folded + @buffer }
 // Whether the digest has no neighbors that could have merged, and its buffer isn't due for a fold.
 pub spec fn Digest.is_small(self) -> Bool {
   is_compact(@folded, @compression) and @buffer.size < max(smallest_batch, @folded.size)
+}
+
+// A digest never keeps all that it's given: what it holds grows with the logarithm of its weight.
+pub proof fn size_is_bounded(digest: Digest, bits: Int) {
+  require digest.is_small(), bits >= 0, digest.weight < 1 << bits
+
+  spec most = 2 * (digest.compression + 1) * bits
+
+  claim digest.centroids().size <= most
+  claim digest.held().size < most + max(most, 2048)
+
+  compact_is_short(digest.centroids(), digest.compression, bits)
+  compact_is_short(digest.folded, digest.compression, bits)
 }
 
 // Returns the lowest number that was received, or none if the digest is empty.
