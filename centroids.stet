@@ -53,9 +53,7 @@ pub fn compress(items: [Centroid], total: Int, compression: Compression) -> List
 
   claim if keeps_detail(items, compression) { keeps_detail(result, compression) }
 
-  // A blurred number never passes for an exact one.
-  claim stands_for(result, items)
-
+  claim stands_for(result, items, compression)
   claim is_compact(result, compression)
 
   if items.is_empty() { return [] }
@@ -77,9 +75,24 @@ pub fn compress(items: [Centroid], total: Int, compression: Compression) -> List
       exact_weight(out, value) <= exact_weight(items[..done], value)
     }
 
+    invariant every value: Finite {
+      agree_to(compression, weight_up_to(out, value), weight_up_to(items[..done], value))
+    }
+
+    invariant every value: Finite {
+      agree_to(
+        compression,
+        weight_from(out, value) + weight_from(items[done..], value),
+        weight_from(items, value),
+      )
+    }
+
     last = out.size - 1
     weight = out[last].weight + items[done].weight
     if fits_limit(weight, below, total - below - weight, compression) {
+      prove below >= compression and weight_of(items[done + 1..]) >= compression
+      proof all_on_one_side(out[..last], out[last].mean)
+      proof all_on_one_side(items[done + 1..], items[done].mean)
       out[last] = joined(out[last], items[done])
     } else {
       below += out[last].weight
@@ -188,10 +201,27 @@ pub spec fn exact_weight(items: [Centroid], value: F64) -> Int {
   items.sum(item => if item.is_exact and item.mean == value { item.weight } else { 0 })
 }
 
-// Whether the kept centroids are a fair record of those that were given: they never say that more
-// weight is at exactly some value than was given there.
-pub spec fn stands_for(kept: [Centroid], given: [Centroid]) -> Bool {
-  every value: Finite { exact_weight(kept, value) <= exact_weight(given, value) }
+pub spec fn weight_up_to(items: [Centroid], value: F64) -> Int {
+  items.sum(item => if item.mean <= value { item.weight } else { 0 })
+}
+
+pub spec fn weight_from(items: [Centroid], value: F64) -> Int {
+  items.sum(item => if item.mean >= value { item.weight } else { 0 })
+}
+
+// Whether two weights are equal, or both reach the limit.
+pub spec fn agree_to(limit: Int, a: Int, b: Int) -> Bool { min(a, limit) == min(b, limit) }
+
+// Whether the kept centroids are a fair record of those that were given. A blurred number never
+// passes for an exact one, and at each end, this much of the weight is just where it was.
+pub spec fn stands_for(kept: [Centroid], given: [Centroid], tail: Int) -> Bool {
+  opaque
+
+  every value: Finite {
+    exact_weight(kept, value) <= exact_weight(given, value)
+      and agree_to(tail, weight_up_to(kept, value), weight_up_to(given, value))
+      and agree_to(tail, weight_from(kept, value), weight_from(given, value))
+  }
 }
 
 pub spec fn in_order(items: [Centroid]) -> Bool {
@@ -254,4 +284,42 @@ pub proof fn ends_are_range(ordered: [Centroid], items: [Centroid], low: F64, hi
   claim if has_range(items, low, high) {
     ordered.size > 0 and ordered[0].mean == low and ordered[ordered.size - 1].mean == high
   }
+}
+
+// Centroids that are all on one side of a border count in full from any value beyond it.
+proof fn all_on_one_side(items: [Centroid], border: Finite) {
+  claim if every item in items { item.mean <= border } {
+    every value: Finite {
+      if border <= value { weight_up_to(items, value) == weight_of(items) }
+    }
+  }
+
+  claim if every item in items { item.mean >= border } {
+    every value: Finite {
+      if border >= value { weight_from(items, value) == weight_of(items) }
+    }
+  }
+}
+
+pub proof fn order_is_ignored(a: [Centroid], b: [Centroid], tail: Int) {
+  require is_permutation(a, b)
+
+  claim stands_for(a, b, tail)
+}
+
+// The claims on `add` and `merge` are about one call. This carries them through any number: what
+// stands for two fair records together also stands for all that those two were given.
+pub proof fn records_combine(
+  kept: [Centroid],
+  a: [Centroid],
+  given_a: [Centroid],
+  b: [Centroid],
+  given_b: [Centroid],
+  tail: Int,
+  longer_tail: Int,
+) {
+  require stands_for(a, given_a, tail), stands_for(b, given_b, longer_tail), tail <= longer_tail
+  require stands_for(kept, a + b, tail)
+
+  claim stands_for(kept, given_a + given_b, tail)
 }

@@ -9,7 +9,7 @@ import bytes { Bytes }
 import json { Json }
 import ./centroids {
   checked_weight, compress, ends_are_range, has_range, in_order, interleave, is_compact,
-  keeps_detail, sorted_by_mean, stands_for, weight_of,
+  keeps_detail, sorted_by_mean, order_is_ignored, stands_for, weight_of,
 }
 import ./floats
 import ./size { compact_is_short }
@@ -89,6 +89,7 @@ pub fn Digest.add(edit self, value: F64, weight: Int = 1) fails Problem {
       and stands_for(
         @held(),
         (old self).held() + [Centroid { mean: value, weight, is_exact: true }],
+        @compression,
       )
   }
 
@@ -116,7 +117,7 @@ pub fn Digest.merge(edit self, other: Digest) fails Problem {
       and @min() == min((old self).min() else low, low)
       and other.max() is some(high)
       and @max() == max((old self).max() else high, high)
-      and stands_for(@held(), (old self).held() + other.held())
+      and stands_for(@held(), (old self).held() + other.held(), @compression)
       and @is_small()
   }
 
@@ -128,13 +129,14 @@ pub fn Digest.merge(edit self, other: Digest) fails Problem {
   prove keeps_detail(other.folded, @compression)
   @folded = interleave(@folded, other.folded)
   @buffer.extend(other.buffer)
-  prove stands_for(@held(), (old self).held() + other.held())
+  prove has_range(@folded + @buffer, @lowest, @highest)
+  proof order_is_ignored(@folded + @buffer, (old self).held() + other.held(), @compression)
   @fold()
 }
 
 fn Digest.fold(edit self) {
   claim identical(self, Digest { ..old self, folded: @folded, buffer: @buffer })
-  claim stands_for(@held(), (old self).held()) and @is_small()
+  claim stands_for(@held(), (old self).held(), @compression) and @is_small()
 
   @folded = @centroids()
   @buffer.clear()
@@ -174,7 +176,7 @@ pub fn Digest.max(self) -> F64? {
 // Returns the centroids from lowest to highest, with the buffered numbers folded in.
 pub fn Digest.centroids(self) -> List<Centroid> {
   claim weight_of(result) == @weight and in_order(result) and keeps_detail(result, @compression)
-  claim stands_for(result, @held()) and is_compact(result, @compression)
+  claim stands_for(result, @held(), @compression) and is_compact(result, @compression)
   claim result.is_empty() == (@weight == 0)
   claim if @weight > 0 {
     result[0].mean == @lowest and result[result.size - 1].mean == @highest

@@ -115,6 +115,39 @@ test "the rules hold for any floats, through adds, merges and trips through JSON
   expect (summary.mean() - mean).abs() <= size * 1e-12 + 1e-300
 }
 
+// There are few values and light weights, so that ties are common and the tails are near.
+type Few = Int where -6 <= it <= 6
+type Light = Int where 1 <= it <= 3
+
+test "the rarest numbers are never blurred, and a blurred one never passes for exact" (
+  compression: Coarse,
+  batches: [List<(Few, Light)>],
+) {
+  var digest = Digest.new(compression), numbers = List<F64>()
+  for at, batch in batches {
+    samples = batch.map(((value, weight)) => Sample { value: F64(value), weight })
+    worker = digest_of(samples, compression + at % 3)
+    digest.merge(if at % 2 == 0 { worker } else { json.decode<Digest>(json.encode(worker)) })
+    for sample in samples { numbers.grow_by(sample.weight, sample.value) }
+  }
+
+  numbers.sort()
+  kept = digest.centroids().flat_map(each => List.filled(each.weight, each))
+  expect kept.size == numbers.size
+  for rank, centroid in kept {
+    if rank < compression or rank >= kept.size - compression {
+      expect centroid.is_exact and centroid.mean == numbers[rank]
+    }
+  }
+
+  var exact = kept.filter(each => each.is_exact).map(each => each.mean)
+  exact.dedup()
+  for value in exact {
+    expect kept.count(each => each.is_exact and each.mean == value)
+      <= numbers.count(number => number == value)
+  }
+}
+
 type Shape = uniform | long_tail | two_peaks | rising | falling | closing_in | weighted
 
 fn samples_of(shape: Shape, count: Size) -> List<Sample> {
