@@ -43,10 +43,12 @@ pub fn summarize(items: [Centroid]) -> Summary {
 
   claim result.weight == weight_of(items)
   claim result.min == items[0].mean and result.max == items[items.size - 1].mean
+  claim result.follows(items)
 
   var spans = List<Span>(), start = 0, floor = items[0].mean
   for at, item in items {
     invariant spans.size == at and start == weight_of(items[..at]) and is_curve(spans)
+    invariant every i in 0..at { is_span_of(spans[i], items, i) }
     invariant every span in spans { span.end <= start and span.high <= floor }
     invariant if at == 0 {
       floor == items[0].mean
@@ -204,6 +206,34 @@ spec fn is_curve(spans: [Span]) -> Bool {
         spans[i].end <= spans[j].start and spans[i].high <= spans[j].low
       }
     }
+}
+
+// Whether a span has this centroid's ranks and takes in its mean, and only that if it's exact.
+spec fn is_span_of(span: Span, items: [Centroid], at: Int) -> Bool {
+  require 0 <= at < items.size
+
+  span.start == weight_of(items[..at])
+    and span.end == span.start + items[at].weight
+    and span.low <= items[at].mean <= span.high
+    and if items[at].is_exact { span.low == span.high }
+}
+
+// Whether this is a summary of these centroids.
+pub spec fn Summary.follows(self, items: [Centroid]) -> Bool {
+  @spans.size == items.size and every at in 0..items.size { is_span_of(@spans[at], items, at) }
+}
+
+// A percentile that falls in an exact centroid is exactly its number.
+pub proof fn exact_percentile(summary: Summary, items: [Centroid], at: Int, percent: Percent) {
+  require summary.follows(items), 0 <= at < items.size, items[at].is_exact
+
+  // A percent has 12 places, so the weight below it is weight * units / 10^14.
+  require weight_of(items[..at]) * 100_000_000_000_000 < summary.weight * percent.units
+  require summary.weight * percent.units <= weight_of(items[..at + 1]) * 100_000_000_000_000
+
+  claim summary.percentile(percent) == items[at].mean
+
+  prove summary.span_at(summary.position_of(percent)) == at
 }
 
 // Asking for a higher percentile never gives a lower answer.

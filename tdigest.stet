@@ -193,7 +193,10 @@ pub fn Digest.centroids(self) -> List<Centroid> {
 pub fn Digest.summary(self) -> Summary? {
   claim (result is none) == (@weight == 0)
   claim if result is some(made) {
-    made.weight == @weight and made.min == @min() and made.max == @max()
+    made.weight == @weight
+      and made.min == @min()
+      and made.max == @max()
+      and made.follows(@centroids())
   }
 
   if @weight == 0 { none } else { summarize(@centroids()) }

@@ -140,6 +140,14 @@ test "the rarest numbers are never blurred, and a blurred one never passes for e
     }
   }
 
+  if not numbers.is_empty() {
+    summary = summary_of(digest)
+    for rank, centroid in kept {
+      percent = to_percent(100.0 * (F64(rank) + 0.5) / F64(kept.size)) else never
+      if centroid.is_exact { expect summary.percentile(percent) == centroid.mean }
+    }
+  }
+
   var exact = kept.filter(each => each.is_exact).map(each => each.mean)
   exact.dedup()
   for value in exact {
