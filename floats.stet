@@ -75,6 +75,27 @@ pub fn locate(low: Finite, high: Finite, value: F64) -> F64 {
   (middle - start) / (end - start)
 }
 
+pub proof fn locate_rises(low: Finite, high: Finite, a: F64, b: F64) {
+  require low < a <= b <= high
+
+  claim locate(low, high, a) <= locate(low, high, b)
+
+  width = high - low
+  if width.is_finite() {
+    prove 0.0 <= a - low <= b - low
+    prove b - low <= width
+    prove width > 0.0
+    prove (a - low) / width <= (b - low) / width
+  } else {
+    (start, end) = (low * 0.5, high * 0.5)
+    prove start <= a * 0.5 <= b * 0.5 <= end
+    prove 0.0 <= a * 0.5 - start <= b * 0.5 - start
+    prove b * 0.5 - start <= end - start
+    half_width_fits(low, high)
+    prove (a * 0.5 - start) / (end - start) <= (b * 0.5 - start) / (end - start)
+  }
+}
+
 // Returns an Int that sorts as the number does.
 pub fn order_key(value: Finite) -> Int { Int.wrap(value.ordered_bits() ^ (u64(1) << 63)) }
 

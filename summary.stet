@@ -6,7 +6,7 @@
 
 import math { ExactSum }
 import ./centroids { Centroid, in_order, weight_of }
-import ./floats { Finite, blend, interpolate, interpolate_rises, locate }
+import ./floats { Finite, blend, interpolate, interpolate_rises, locate, locate_rises }
 
 // It's a decimal so that 99.9% of 1,000 is exactly 999, and never a rounding error past it.
 pub type PercentDigits = Decimal(12)
@@ -253,6 +253,32 @@ pub proof fn percentiles_rise(summary: Summary, lower: Percent, higher: Percent)
     progress_rises(span, a, b)
     shares_rise(near, far, steps)
     interpolate_rises(span.low, span.high, share_of(near, steps), share_of(far, steps))
+  }
+}
+
+// The share below a value never falls as the value rises.
+pub proof fn shares_below_rise(summary: Summary, lower: Threshold, higher: Threshold) {
+  require lower <= higher
+
+  claim summary.share_below(lower) <= summary.share_below(higher)
+
+  i = summary.spans.partition_point(each => each.high < lower)
+  j = summary.spans.partition_point(each => each.high < higher)
+  prove i <= j
+  if j < summary.spans.size {
+    (first, second) = (summary.spans[i], summary.spans[j])
+    (before, after) = (share_of(first.start, summary.weight), share_of(first.end, summary.weight))
+    shares_rise(first.start, first.end, summary.weight)
+    if i < j {
+      shares_rise(first.end, second.start, summary.weight)
+      shares_rise(second.start, second.end, summary.weight)
+      prove summary.share_below(lower) <= after
+      prove share_of(second.start, summary.weight) <= summary.share_below(higher)
+    } else if first.low < lower {
+      locate_rises(first.low, first.high, lower, higher)
+      (near, far) = (locate(first.low, first.high, lower), locate(first.low, first.high, higher))
+      interpolate_rises(before, after, near, far)
+    }
   }
 }
 
