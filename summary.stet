@@ -122,33 +122,55 @@ pub fn Summary.share_below(self, value: Threshold) -> F64 {
 pub fn Summary.trimmed_mean(self, from: Percent, to: Percent) -> F64 {
   require from <= to
 
-  tested claim @percentile(from) <= result <= @percentile(to)
+  claim @min <= @percentile(from) <= result <= @percentile(to) <= @max
+  claim before ExactSum.add_product(_, value, share) { value.is_finite() and share.is_finite() }
 
+  proof percentiles_rise(self, from, to)
   if from == to { return @percentile(from) }
   start = @position_of(from)
   end = @position_of(to)
 
   // Weights are scaled by a power of two, which is exact, to total less than 1. So the sum can't
   // overflow.
-  (total, exponent) = in_weight(end - start).frexp()
+  whole = in_weight(end - start)
+  prove end - start >= 1
+  prove 1e-15 <= whole <= 1e25
+  total = scaled_below_one(whole)
+  scale = total / whole
+  prove 0.0 <= scale <= 1e16
   var sum = ExactSum.new()
   for span in @spans[@span_at(start)..=@span_at(end)] {
     first = max(start, in_ticks(span.start))
     last = min(end, in_ticks(span.end))
-    sum.add_product(span.value_at((first + last) / 2), in_weight(last - first).ldexp(-exponent))
+    sum.add_product(span.value_at((first + last) / 2), in_weight(last - first) * scale)
   }
 
-  (sum.value() / total).clamp(@percentile(from), @percentile(to))  // Rounding can overshoot.
+  // ExactSum has no claims, so what it makes of those finite terms is checked here.
+  scaled = sum.value()
+  if scaled.is_nan() { panic("a sum of finite terms isn't NaN") }
+  (scaled / total).clamp(@percentile(from), @percentile(to))  // Rounding can overshoot.
 }
 
 // Returns the mean of all the numbers. Merging keeps it, apart from rounding.
-pub fn Summary.mean(self) -> F64 { @trimmed_mean(0, 100) }
+pub fn Summary.mean(self) -> F64 {
+  claim @min <= result <= @max
+
+  @trimmed_mean(0, 100)
+}
 
 // Estimates the mean of the highest few percent, such as the slowest 1% of requests.
-pub fn Summary.top_mean(self, percent: Percent) -> F64 { @trimmed_mean(100 - percent, 100) }
+pub fn Summary.top_mean(self, percent: Percent) -> F64 {
+  claim @min <= @percentile(100 - percent) <= result <= @max
+
+  @trimmed_mean(100 - percent, 100)
+}
 
 // Estimates the mean of the lowest few percent, such as the worst 5% of daily returns.
-pub fn Summary.bottom_mean(self, percent: Percent) -> F64 { @trimmed_mean(0, percent) }
+pub fn Summary.bottom_mean(self, percent: Percent) -> F64 {
+  claim @min <= result <= @percentile(percent) <= @max
+
+  @trimmed_mean(0, percent)
+}
 
 fn share_of(part: Int, whole: Int) -> F64 {
   require 0 <= part <= whole, whole >= 1
@@ -177,7 +199,27 @@ fn Summary.span_at(self, position: i128) -> Int {
 
 fn in_ticks(rank: Int) -> i128 { i128(rank) * ticks }
 
-fn in_weight(length: i128) -> F64 { F64(length) / ticks }
+// Converts a number of ticks to a weight. It goes by two Ints, since the prover doesn't know what
+// F64 makes of an i128.
+fn in_weight(length: i128) -> F64 {
+  require 0 <= length <= in_ticks(Int.max_value())
+
+  claim 0.0 <= result <= 1e25
+  claim if length >= 1 { result >= 1e-15 }
+
+  unit = 1 << 53
+  (high, low) = (Int(length / unit), Int(length % unit))
+  (F64(high) * F64(unit) + F64(low)) / ticks
+}
+
+// Returns a number times whichever power of two leaves it just under 1.
+fn scaled_below_one(value: F64) -> F64 {
+  require 1e-15 <= value <= 1e25
+
+  claim 0.5 <= result < 1.0
+
+  value.frexp().0
+}
 
 fn Span.value_at(self, position: i128) -> F64 {
   require in_ticks(@start) <= position <= in_ticks(@end)

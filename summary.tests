@@ -1,3 +1,5 @@
+import math
+
 fn exact(mean: Finite, weight: Int = 1) -> Centroid { Centroid { mean, weight, is_exact: true } }
 fn mixed(mean: Finite, weight: Int) -> Centroid { Centroid { mean, weight, is_exact: false } }
 
@@ -78,4 +80,46 @@ test "a centroid can spread over every float" {
   summary = summarize([exact(-largest, 25), mixed(0.0, 50), exact(largest, 25)])
   expect summary.percentile(50) == 0.0 and summary.share_below(0.0) == 0.5
   expect summary.mean() == 0.0 and (summary.trimmed_mean(50, 75) / largest).is_near(0.5, 1e-15)
+}
+
+// Any floats, and weights from 1 up to a share of the most that a digest can hold.
+fn summary_of_any(parts: [(Finite, u64, u8, Bool)]) -> (Summary, List<Centroid>) {
+  items = parts
+    .map(((mean, size, shift, is_exact)) => {
+      weight = Int(size >> (1 + shift % 63)) / parts.size
+      Centroid { mean, weight: max(weight, 1), is_exact }
+    })
+    .sorted_by(each => each.mean)
+  (summarize(items), items)
+}
+
+// The clamp in trimmed_mean would hide a sum that overflowed, so this also says what a mean is.
+test "for any floats and weights, a mean is made up of the means of its parts" (
+  parts: [(Finite, u64, u8, Bool)],
+  cut: Percent,
+) {
+  if parts.is_empty() { return }
+  (summary, items) = summary_of_any(parts)
+  share = F64(cut) / 100.0
+  (bottom, top) = (summary.bottom_mean(cut), summary.top_mean(100 - cut))
+  expect summary.min <= bottom <= summary.percentile(cut) <= top <= summary.max
+
+  // These are halved, so that they can't overflow.
+  half = math.sum_of(items, each => each.mean / 2.0 * (F64(each.weight) / F64(summary.weight)))
+  allowed = max(summary.min.abs(), summary.max.abs()) * 1e-13 + 1e-320
+  expect (summary.mean() / 2.0).is_near(half, allowed)
+  expect (bottom / 2.0 * share + top / 2.0 * (1.0 - share)).is_near(half, allowed)
+}
+
+test "the narrowest range and the widest have a mean, at the ends of the floats" {
+  size = each(5e-324, 1.0, F64.max_value())
+  weight = each(1, Int.max_value() / 2)
+  summary = summarize([exact(-size, weight), exact(size, weight)])
+  expect summary.bottom_mean(0.000000000001) == -size and summary.top_mean(0.000000000001) == size
+  expect summary.mean() == 0.0 and summary.trimmed_mean(49.999999999999, 50.000000000001) == 0.0
+}
+
+test "a number of ticks is converted as if in one step" (weight: Size, part: u32) {
+  length = in_ticks(weight) + part
+  expect in_weight(length) == F64(length) / ticks
 }
