@@ -55,6 +55,7 @@ pub fn compress(items: [Centroid], total: Int, compression: Compression) -> List
 
   claim stands_for(result, items, compression)
   claim is_compact(result, compression)
+  claim if is_compact(items, compression) { identical(result, items) }
 
   if items.is_empty() { return [] }
 
@@ -71,6 +72,7 @@ pub fn compress(items: [Centroid], total: Int, compression: Compression) -> List
     }
 
     invariant every at in 1..out.size { not pair_fits_at(out, at, total, compression) }
+    invariant if is_compact(items, compression) { identical(out, items[..done]) }
     invariant every value: Finite {
       exact_weight(out, value) <= exact_weight(items[..done], value)
     }
@@ -119,6 +121,7 @@ pub fn interleave(a: [Centroid], b: [Centroid]) -> List<Centroid> {
 
   claim weight_of(result) == weight_of(a) + weight_of(b) and in_order(result)
   claim is_permutation(result, a + b)
+  claim if b.is_empty() { identical(result, a) }
 
   // A centroid only gains weight on each side, so its limit can't shrink.
   claim every compression: Compression {
@@ -134,6 +137,7 @@ pub fn interleave(a: [Centroid], b: [Centroid]) -> List<Centroid> {
     invariant 0 <= i <= a.size and 0 <= j <= b.size
     invariant weight_of(out) == weight_of(a[..i]) + weight_of(b[..j])
     invariant is_permutation(out, a[..i] + b[..j])
+    invariant if b.is_empty() { identical(out, a[..i]) }
     invariant in_order(out)
     invariant if i < a.size {
       every item in out { item.mean <= a[i].mean }

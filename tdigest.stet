@@ -213,6 +213,14 @@ pub Digest is StandIn {
   fn stand_in(self) -> Saved { Saved { compression: @compression, centroids: @centroids() } }
 
   fn from_stand_in(take saved: Saved) -> Digest? {
+    claim (result is not none)
+      == (weight_of(saved.centroids) <= Int.max_value()
+        and in_order(saved.centroids)
+        and keeps_detail(saved.centroids, saved.compression))
+    claim if result is some(digest) {
+      digest.compression == saved.compression and identical(digest.held(), saved.centroids)
+    }
+
     // What a digest wrote is compact. Any other centroids are kept as they came, until a fold.
     claim if result is some(digest) and is_compact(saved.centroids, saved.compression) {
       digest.is_small()
@@ -224,6 +232,18 @@ pub Digest is StandIn {
     (lowest, highest) = (folded[0].mean, folded[folded.size - 1].mean)
     Digest { compression, weight, folded, buffer: [], lowest, highest }
   }
+}
+
+// What a digest writes is always accepted, and gives a digest with the same centroids. This stops
+// at `Saved`, so writing that as JSON or bytes is only tested.
+pub proof fn reads_back(digest: Digest) {
+  claim Digest.from_stand_in(digest.stand_in()) is some(back)
+    and back.compression == digest.compression
+    and back.weight == digest.weight
+    and back.min() == digest.min()
+    and back.max() == digest.max()
+    and identical(back.centroids(), digest.centroids())
+    and back.is_small()
 }
 
 // Converts a float to a Percent, rounded to 12 places. Returns none if that isn't from 0 to 100.

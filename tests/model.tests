@@ -1,5 +1,6 @@
 // Compares the digest with a plain model that keeps every number, using only what a caller can.
 
+import bytes
 import json
 import random
 import tdigest { Compression, Digest, Finite, Percent, Summary, to_percent }
@@ -69,9 +70,9 @@ test "with too high a compression to merge, every answer is the model's" (
 }
 
 type Coarse = Int where 1 <= it <= 8
-type Step = add(Finite, u32) | merge(List<(Finite, u8)>) | send
+type Step = add(Finite, u32) | merge(List<(Finite, u8)>) | send(Bool)
 
-test "the rules hold for any floats, through adds, merges and trips through JSON" (
+test "the rules hold for any floats, through adds, merges and trips through JSON or bytes" (
   compression: Coarse,
   steps: [Step],
   percents: [Percent],
@@ -89,7 +90,16 @@ test "the rules hold for any floats, through adds, merges and trips through JSON
         digest.merge(digest_of(batch, compression))
         samples.extend(batch)
       }
-      :send => digest = json.decode<Digest>(json.encode(digest))
+      :send(is_json) => {
+        sent = digest.centroids()
+        digest = if is_json {
+          json.decode<Digest>(json.encode(digest))
+        } else {
+          bytes.try_decode<Digest>(bytes.encode(digest)) else panic("it was just written")
+        }
+
+        expect digest.centroids() == sent
+      }
     }
   }
 
