@@ -1,6 +1,11 @@
 expect blend(0.0, 3, 8.0, 1) == 2.0
 expect blend(-largest, 1, largest, 1) == 0.0
 
+test "a blend is right where a number times its weight would overflow" {
+  expect (blend(largest / 2.0, 3000, largest, 1000) / largest).is_near(0.625, 1e-15)
+  expect (blend(-largest, 1000, largest, 3000) / largest).is_near(0.5, 1e-15)
+}
+
 test "a blend of equal numbers is that number" (x: Finite, a: u32, b: u32) {
   expect blend(x, Int(a) + 1, x, Int(b) + 1) == x
 }
@@ -13,6 +18,7 @@ expect interpolate(2.0, 10.0, 0.25) == 4.0
 expect interpolate(-largest, largest, 0.5) == 0.0 and interpolate(-largest, largest, 1.0) == largest
 
 expect locate(2.0, 10.0, 4.0) == 0.25 and locate(-largest, largest, 0.0) == 0.5
+expect locate(-largest, largest, largest / 2.0).is_near(0.75, 1e-15)
 expect locate(0.0, 5e-324, 5e-324) == 1.0
 
 test "a value is located at a fraction from 0 to 1" (a: Finite, b: Finite, c: Finite) {

@@ -4,7 +4,11 @@ fn exact(mean: Finite, weight: Int = 1) -> Centroid { Centroid { mean, weight, i
 fn mixed(mean: Finite, weight: Int) -> Centroid { Centroid { mean, weight, is_exact: false } }
 
 // The numbers from 1 to count, none of them merged.
-fn counting(count: Size) -> Summary { summarize(List.filled_by(count, i => exact(F64(i + 1)))) }
+fn counting(count: Size) -> Summary {
+  require count >= 1
+
+  summarize(List.filled_by(count, i => exact(F64(i + 1))))
+}
 
 // The middle centroids are spread over 0 to 20 and 20 to 80, at ranks 10 to 30 and 30 to 90.
 fn ramp() -> Summary {
@@ -84,6 +88,8 @@ test "a centroid can spread over every float" {
 
 // Any floats, and weights from 1 up to a share of the most that a digest can hold.
 fn summary_of_any(parts: [(Finite, u64, u8, Bool)]) -> (Summary, List<Centroid>) {
+  require not parts.is_empty()
+
   items = parts
     .map(((mean, size, shift, is_exact)) => {
       weight = Int(size >> (1 + shift % 63)) / parts.size

@@ -79,6 +79,7 @@ test "a finer digest can be merged in, and a coarser or too heavy one changes no
   heavy.add(2.0, Int.max_value())
   expect digest.merge(heavy) fails :too_heavy
   expect digest.merge(digest_of([2.0], 99)) fails :too_coarse
+  expect digest.merge(Digest.new(99)) fails :too_coarse
   expect digest == digest_of([1.0])
 
   digest.merge(digest_of([2.0], 101))
@@ -96,6 +97,7 @@ test "a summary is of the numbers so far" {
 }
 
 expect to_percent(99.9) == 99.9 and to_percent(100.0 / 3.0) == 33.333333333333
+expect to_percent(200.0 / 3.0) == 66.666666666667 and to_percent(0.3) == 0.3
 expect [-0.1, 100.1, 1e300, F64.nan()].all(value => to_percent(value) is none)
 
 test "a digest reads back from JSON and from bytes with the same centroids" {
@@ -152,6 +154,7 @@ test "a digest stays small, however heavy it gets" {
   var digest = Digest.new(10), rng = random.new(2)
   for _ in 0..10_000 { digest.add(rng.float(), weight) }
   expect digest.folded.size < 150 and digest.centroids().size < 150
+  expect digest.buffer.size < smallest_batch
 }
 
 test "centroids from outside that could have merged are merged by the next fold" {

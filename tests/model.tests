@@ -125,6 +125,19 @@ test "the rules hold for any floats, through adds, merges and trips through JSON
   expect (summary.mean() - mean).abs() <= size * 1e-12 + 1e-300
 }
 
+test "merging keeps the mean, however heavy the numbers are" (
+  compression: Coarse,
+  pairs: [(i8, u8)],
+) {
+  unit = each(1, 1 << 31, Int.max_value() / (256 * (pairs.size + 1)))
+  samples = pairs.map(((value, weight)) => Sample { value: F64(value), weight: unit * weight })
+  model = model_of(samples)
+  if model.weight == 0 { return }
+  expect summary_of(digest_of(samples, compression))
+    .mean()
+    .is_near(model.trimmed_mean(0, 100), 1e-9)
+}
+
 // There are few values and light weights, so that ties are common and the tails are near.
 type Few = Int where -6 <= it <= 6
 type Light = Int where 1 <= it <= 3
