@@ -134,10 +134,10 @@ pub fn interleave(a: [Centroid], b: [Centroid]) -> List<Centroid> {
   out.reserve(a.size + b.size)
   while i < a.size or j < b.size {
     decreases a.size + b.size - i - j
-    invariant 0 <= i <= a.size and 0 <= j <= b.size
     invariant weight_of(out) == weight_of(a[..i]) + weight_of(b[..j])
     invariant is_permutation(out, a[..i] + b[..j])
-    invariant if b.is_empty() { identical(out, a[..i]) }
+
+    // What's been taken is in order, and nothing that's left is lower.
     invariant in_order(out)
     invariant if i < a.size {
       every item in out { item.mean <= a[i].mean }

@@ -34,9 +34,10 @@ proof fn middle_doubles(
   claim weight_of(items) >= 2 * outside * (1 << rounds)
 
   if rounds > 0 {
-    prove to - from >= 4 * pairs
     pairs_are_heavy(items, compression, from, pairs, outside)
     pairs_are_heavy(items, compression, to - 2 * pairs, pairs, outside)
+
+    // Each run weighs as much as was outside it, so what's between them has twice that outside.
     prove weight_of(items[..from + 2 * pairs]) - weight_of(items[..from]) >= outside
     prove weight_of(items[..to]) - weight_of(items[..to - 2 * pairs]) >= outside
     middle_doubles(
@@ -68,11 +69,9 @@ proof fn pairs_are_heavy(
 
   if pairs > 0 {
     pairs_are_heavy(items, compression, from, pairs - 1, outside)
-    to = from + 2 * pairs
-    prove not pair_fits_at(items, to - 1, weight_of(items), compression)
-    prove weight_of(items[..to])
-      == weight_of(items[..to - 2]) + items[to - 2].weight + items[to - 1].weight
-    prove (items[to - 2].weight + items[to - 1].weight) * compression >= 2 * outside
+
+    // The last pair couldn't merge, so it's over the limit.
+    prove not pair_fits_at(items, from + 2 * pairs - 1, weight_of(items), compression)
   }
 }
 
