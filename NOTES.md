@@ -12,6 +12,9 @@
 4. Neighboring centroids merge only when the size limit at their rank allows it, so the rarest values are never blurred.
 5. No percentile or average is NaN, or outside the range of the numbers received.
 6. Input that's refused leaves the digest as it was.
+7. A centroid calls itself exact only if all its numbers are equal.
+8. The share below a value never falls as the value rises.
+9. A digest stays small through adds and merges: its size grows only with the logarithm of its weight.
 
 ## Other rules
 - The mean of a range with no width is the percentile there, so `top_mean(0)` is the maximum.

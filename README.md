@@ -55,20 +55,34 @@ The number of centroids grows with the logarithm of the weight. A billion number
 
 ## What's proved
 
-- The centroids' weights add up to exactly the weight received, through any adds and merges.
-- The minimum and the maximum are exact, and are the 0th and the 100th percentile. Every other percentile is between them.
-- In one summary, a higher percentile never gives a lower answer, even by a rounding error.
-- Neighbors merge only when the size limit at their rank allows it, and a fold leaves none that could have merged. A centroid that isn't exact stays within its limit through later adds and merges.
+Of a digest, through any adds and merges:
+
+- The centroids' weights add up to exactly the weight received, and the minimum and the maximum are exact.
+- A centroid that isn't exact is within the size limit at its rank. Exact ones never have more weight at a value than was received there, so a blurred one can't pass for exact.
+- The step that merges neighbors does so only when the size limit allows it, even if they're equal.
+- The rarest numbers keep their values: at each end, as much weight as the compression.
+- It stays small. No neighbors are left that could have merged, so there are at most `2 * (compression + 1)` centroids for each bit of the weight. By default that's 6,060 for a billion numbers. The buffer holds fewer than there are centroids, or than 2,048.
 - `add` and `merge` fail in just the cases above, and then change nothing.
-- A digest that's read from outside has its centroids in order, and those that aren't exact within their limits. That's checked on every read.
-- The share below a value is from 0 to 1. It's 0 up to the minimum, and 1 above the maximum.
-- The package's own code doesn't overflow or index out of range.
+
+Of one summary, rounding errors included:
+
+- The minimum and the maximum are the 0th and the 100th percentile, and a higher percentile never gives a lower answer.
+- A percentile that falls in an exact centroid is exactly its number.
+- The share below a value is from 0 to 1, and never falls as the value rises. It's 0 up to the minimum, and 1 above the maximum.
+- An average is between its two percentiles, and so between the minimum and the maximum. That it isn't NaN is partly checked at run time, as below.
+
+The centroids that a digest writes are always accepted by a reader, and give a digest with the same centroids, weight and range. And the package's own code doesn't overflow or index out of range.
+
+## What's checked at run time
+
+- **An average's sum.** Its terms are proved finite, but they're added by Stet's `ExactSum`, which has no claims. So every call checks that the sum isn't NaN, and would panic if it were.
+- **A digest that's read from outside.** Every read checks that its centroids are in order, that their weight fits in an Int, and that those that aren't exact are within their limits. It's proved to refuse just those that fail this. But a reader can't know what the sender received, so the proofs take those centroids, and whether they're exact, on trust. If some other program sent neighbors that could have merged, they're all held until the next fold.
 
 ## What's only tested
 
 These are compared with a model that keeps every number, or with worked examples:
 
-- How close the estimates are, and that they're exact while nothing has merged.
-- That a centroid has the right mean, and says rightly whether it's exact.
-- That an average is between its two percentiles, and that the share below never falls as the value rises.
-- That a digest reads back from JSON or bytes with the same centroids.
+- How close the estimates are, and that averages and shares are exact while nothing has merged.
+- That a merged centroid has the right mean, and that the digest still calls one exact if all its numbers are equal.
+- That the JSON or the bytes decode to the centroids that were written.
+- Which problem a refused call names, and how `to_percent` rounds.
