@@ -162,3 +162,12 @@ test "centroids from outside that could have merged are merged by the next fold"
   all.merge(json.decode<Digest>(json_of(2, List.filled(30, ("7", 1, true)))))
   expect all.folded.map(each => each.weight) == [1, 1, 2, 4, 8, 7, 3, 2, 1, 1]
 }
+
+test "readings of a steady frequency have their median and their mean in the middle" {
+  hertz = 9_192_631_770.0
+  var digest = Digest.new(), rng = random.new(1)
+  for _ in 0..1_000_000 { digest.add(hertz + 0.01 * rng.float()) }
+  summary = digest.summary() else panic("it isn't empty")
+  expect (summary.percentile(50) - hertz).is_near(0.005, 0.00005)
+  expect (summary.mean() - hertz).is_near(0.005, 0.00003)
+}
