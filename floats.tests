@@ -10,6 +10,20 @@ test "a blend of equal numbers is that number" (x: Finite, a: u32, b: u32) {
   expect blend(x, Int(a) + 1, x, Int(b) + 1) == x
 }
 
+// A centroid is blended millions of times, so even an error in the last place would add up.
+test "a blend of close numbers is the float that's nearest their weighted mean" (
+  start: u32,
+  gap: u16,
+  a: u32,
+  b: u32,
+) {
+  unit = 1.0.ldexp(each(-1074, -500, 0, 971))  // The floats here are this far apart.
+  low = F64(each(1, -1) * (3 << 51) + Int(start)) * unit
+  (low_weight, high_weight) = (Int(a) + 1, Int(b) + 1)
+  moved = (blend(low, low_weight, low + F64(gap) * unit, high_weight) - low) / unit
+  expect moved.is_near(F64(gap * high_weight) / F64(low_weight + high_weight), 0.5 + 1e-9)
+}
+
 test "a light outlier still counts beside a very heavy number" {
   expect blend(-1e30, 1, 0.0, 1_000_000_000_000_000_000).is_near(-1e12, 1.0)
 }

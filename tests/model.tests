@@ -226,6 +226,23 @@ test "estimates are close, from one digest or from many merged" {
   }
 }
 
+test "estimates are close, however far from zero the numbers are" {
+  offset = each(1.0, -1.0) * each(1e6, 1e9, 1e11, 1e12, 1e13)
+  samples = samples_of(each(Shape.uniform, Shape.weighted), 100_000)
+    .map(each => Sample { ..each, value: offset + each.value })
+  summary = summary_of(digest_of(samples))
+
+  // The model is kept near zero, where its own rounding doesn't matter.
+  model = model_of(samples.map(each => Sample { ..each, value: each.value - offset }))
+
+  // The numbers cover a range of 1, so the largest centroid covers about 0.01.
+  percents: List<Percent> = [1, 10, 25, 50, 75, 90, 99, 100]
+  for percent in percents {
+    expect (summary.percentile(percent) - offset).is_near(model.percentile(percent), 0.01)
+    expect (summary.bottom_mean(percent) - offset).is_near(model.trimmed_mean(0, percent), 0.005)
+  }
+}
+
 test "a few repeated values come back as themselves, away from the steps between them" {
   var rng = random.new(3)
   samples = List.filled_by(40_000, _ => Sample { value: F64(rng.below(5) * 100), weight: 1 })
