@@ -13,12 +13,18 @@ pub fn blend(low: Finite, low_weight: Int, high: Finite, high_weight: Int) -> Fi
   prove 1.0 <= F64(low_weight) <= 1e19 and 1.0 <= F64(high_weight) <= 1e19
   prove F64(low_weight) <= total and F64(high_weight) <= total and total.is_finite()
   prove 0.0 <= F64(low_weight) / total <= 1.0 and 0.0 <= F64(high_weight) / total <= 1.0
-  mean = low * (F64(low_weight) / total) + high * (F64(high_weight) / total)
-  mean.clamp(low, high)  // Rounding can leave it just outside.
+
+  // The heavier number takes a step toward the lighter one, so rounding never moves it by much more
+  // than that step. A centroid is blended millions of times, and a larger error would add up.
+  if low_weight >= high_weight {
+    interpolate(low, high, F64(high_weight) / total)
+  } else {
+    0.0 - interpolate(-high, -low, F64(low_weight) / total)  // A plain minus would make -0.0.
+  }
 }
 
 // Returns the number that's this fraction of the way from low to high. Each operation here moves
-// one way as the fraction grows, so rounding can't make the result fall. That isn't so for blend.
+// one way as the fraction grows, so rounding can't make the result fall.
 pub fn interpolate(low: Finite, high: Finite, fraction: F64) -> Finite {
   proved require low <= high
   require 0.0 <= fraction <= 1.0

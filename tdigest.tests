@@ -1,3 +1,4 @@
+import codec
 import random
 
 type Order = rising | falling | shuffled
@@ -110,6 +111,15 @@ test "a digest reads back from JSON and from bytes with the same centroids" {
       and back.min() == digest.min()
       and back.max() == digest.max()
   }
+}
+
+test "bytes that an earlier version wrote are read as they were" {
+  text =
+    "gimaLs2lAz4oircZzgHiAAAAAAAA8D8BAeIAAAAAAAAAQAEA4gAAAAAAAAxAAgHiAAAAAAAAFEABAeIAAAAAAAAYQAEC"
+  digest = bytes.try_decode<Digest>(codec.from_base64(text) else never) else panic("it's refused")
+  expect digest.compression == 2
+  expect digest.centroids().map(each => (each.mean, each.weight, each.is_exact))
+    == [(1.0, 1, true), (2.0, 1, true), (3.5, 2, false), (5.0, 1, true), (6.0, 1, true)]
 }
 
 fn json_of(compression: Int, items: [(Str, Int, Bool)]) -> Text {
