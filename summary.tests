@@ -79,6 +79,10 @@ test "a mean doesn't overflow, or lose a small number between large ones" {
   expect summarize([exact(-largest, 5), exact(11.0), exact(largest, 5)]).mean() == 1.0
 }
 
+test "heavy gains and losses that cancel have a mean of 0" {
+  expect summarize([exact(-1e9, 3 * 592_393_956), exact(3e9, 592_393_956)]).mean() == 0.0
+}
+
 test "a centroid can spread over every float" {
   largest = F64.max_value()
   summary = summarize([exact(-largest, 25), mixed(0.0, 50), exact(largest, 25)])
