@@ -69,6 +69,17 @@ test "with too high a compression to merge, every answer is the model's" (
   }
 }
 
+// Here the sum and the weight are whole numbers that a float can hold, so only dividing rounds.
+test "with too high a compression to merge, the mean is exact, however heavy the numbers are" (
+  parts: [(i8, u32)],
+) {
+  samples = parts.map(((value, weight)) => Sample { value: F64(value), weight })
+  digest = digest_of(samples, Int.max_value())
+  if digest.weight == 0 { return }
+  sum = parts.sum(((value, weight)) => Int(value) * Int(weight))
+  expect summary_of(digest).mean() == F64(sum) / F64(digest.weight)
+}
+
 type Coarse = Int where 1 <= it <= 8
 type Step = add(Finite, u32) | merge(List<(Finite, u8)>) | send(Bool)
 
