@@ -199,17 +199,16 @@ fn Summary.span_at(self, position: i128) -> Int {
 
 fn in_ticks(rank: Int) -> i128 { i128(rank) * ticks }
 
-// Converts a number of ticks to a weight. It goes by two Ints, since the prover doesn't know what
-// F64 makes of an i128.
+// Converts a number of ticks to a weight. The whole part is split off first, since a float can hold
+// a weight exactly where it couldn't hold that many ticks.
 fn in_weight(length: i128) -> F64 {
   require 0 <= length <= in_ticks(Int.max_value())
 
   claim 0.0 <= result <= 1e25
   claim if length >= 1 { result >= 1e-15 }
 
-  unit = 1 << 53
-  (high, low) = (Int(length / unit), Int(length % unit))
-  (F64(high) * F64(unit) + F64(low)) / ticks
+  (whole, part) = (Int(length / ticks), Int(length % ticks))
+  F64(whole) + F64(part) / ticks
 }
 
 // Returns a number times whichever power of two leaves it just under 1.

@@ -129,7 +129,15 @@ test "the narrowest range and the widest have a mean, at the ends of the floats"
   expect summary.mean() == 0.0 and summary.trimmed_mean(49.999999999999, 50.000000000001) == 0.0
 }
 
-test "a number of ticks is converted as if in one step" (weight: Size, part: u32) {
+test "ticks convert to a whole weight exactly, and to part of one closely" (
+  weight: Size,
+  part: u32,
+) {
+  expect in_weight(in_ticks(weight)) == F64(weight)
+  expect in_weight(part) == F64(part) / ticks
+
+  // Each side rounds twice.
   length = in_ticks(weight) + part
-  expect in_weight(length) == F64(length) / ticks
+  expected = F64(length) / ticks
+  expect in_weight(length).is_near(expected, 2.0 * F64.epsilon() * expected)
 }
