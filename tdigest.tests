@@ -97,6 +97,11 @@ test "a summary is of the numbers so far" {
   expect snapshot.percentile(50) == 2.0 and digest.summary()?.percentile(50) == 9.0
 }
 
+test "outliers that are trimmed off don't wipe out the numbers between them" {
+  summary = digest_of([-1e18, 1.0, 3.0, 1e18], 1).summary() else panic("it isn't empty")
+  expect summary.trimmed_mean(25, 75) == 2.0 and summary.mean() == 1.0
+}
+
 expect to_percent(99.9) == 99.9 and to_percent(100.0 / 3.0) == 33.333333333333
 expect to_percent(200.0 / 3.0) == 66.666666666667 and to_percent(0.3) == 0.3
 expect [-0.1, 100.1, 1e300, F64.nan()].all(value => to_percent(value) is none)
