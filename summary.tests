@@ -121,6 +121,21 @@ test "for any floats and weights, a mean is made up of the means of its parts" (
   expect (bottom / 2.0 * share + top / 2.0 * (1.0 - share)).is_near(half, allowed)
 }
 
+test "the mean of whole centroids comes from their means, and not from their neighbors" (
+  parts: [(Finite, Bool); 5],
+) {
+  items = parts
+    .map(((mean, is_exact)) => Centroid { mean, weight: 20, is_exact })
+    .sorted_by(each => each.mean)
+  for to in 1..=5 {
+    for from in 0..to {
+      alone = summarize(items[from..to].map(each => exact(each.mean))).mean()
+      found = summarize(items).trimmed_mean(Percent(20 * from), Percent(20 * to))
+      expect found.is_near(alone, alone.abs() * 1e-15 + 1e-320)
+    }
+  }
+}
+
 test "the narrowest range and the widest have a mean, at the ends of the floats" {
   size = each(5e-324, 1.0, F64.max_value())
   weight = each(1, Int.max_value() / 2)
