@@ -24,7 +24,8 @@ const ticks = 100_000_000_000_000
 const steps_per_tick = 4096
 const steps = ticks * steps_per_tick
 
-type Span { start: Int, end: Int, low: Finite, high: Finite } where 0 <= start < end and low <= high
+type Span { start: Int, end: Int, low: Finite, mean: Finite, high: Finite }
+  where 0 <= start < end and low <= mean <= high
 
 // A digest's numbers at one moment. It's never empty.
 pub type Summary {
@@ -62,7 +63,7 @@ pub fn summarize(items: [Centroid]) -> Summary {
 
     ceiling = if at + 1 < items.size { border(item, items[at + 1]) } else { item.mean }
     (low, high) = spread(item, floor, ceiling)
-    spans.push(Span { start, end: start + item.weight, low, high })
+    spans.push(Span { start, end: start + item.weight, low, mean: item.mean, high })
     start += item.weight
     floor = ceiling
   }
@@ -142,7 +143,7 @@ pub fn Summary.trimmed_mean(self, from: Percent, to: Percent) -> F64 {
   for span in @spans[@span_at(start)..=@span_at(end)] {
     first = max(start, in_ticks(span.start))
     last = min(end, in_ticks(span.end))
-    sum.add_product(span.value_at((first + last) / 2), in_weight(last - first) * scale)
+    sum.add_product(span.mean_between(first, last), in_weight(last - first) * scale)
   }
 
   // ExactSum has no claims, so what it makes of those finite terms is checked here.
@@ -220,6 +221,16 @@ fn scaled_below_one(value: F64) -> F64 {
   value.frexp().0
 }
 
+// A whole span counts as its centroid's mean. The middle of its line won't do, since a small mean
+// is rounded away when the ends are far apart.
+fn Span.mean_between(self, first: i128, last: i128) -> F64 {
+  require in_ticks(@start) <= first <= last <= in_ticks(@end)
+
+  claim @low <= result <= @high
+
+  if last - first == in_ticks(@end - @start) { @mean } else { @value_at((first + last) / 2) }
+}
+
 fn Span.value_at(self, position: i128) -> F64 {
   require in_ticks(@start) <= position <= in_ticks(@end)
 
@@ -249,13 +260,13 @@ spec fn is_curve(spans: [Span]) -> Bool {
     }
 }
 
-// Whether a span has this centroid's ranks and takes in its mean, and only that if it's exact.
+// Whether a span has this centroid's ranks and its mean, and no other value if it's exact.
 spec fn is_span_of(span: Span, items: [Centroid], at: Int) -> Bool {
   require 0 <= at < items.size
 
   span.start == weight_of(items[..at])
     and span.end == span.start + items[at].weight
-    and span.low <= items[at].mean <= span.high
+    and span.mean == items[at].mean
     and if items[at].is_exact { span.low == span.high }
 }
 
