@@ -152,6 +152,12 @@ test "a digest that breaks a rule isn't read" {
   }
 }
 
+test "a single number from outside keeps its value, even if it isn't marked as exact" {
+  text = json_of(100, [("0", 50, true), ("10", 1, false), ("1000", 51, true)])
+  summary = json.decode<Digest>(text).summary() else panic("it isn't empty")
+  expect summary.percentile(50) == 10.0 and summary.share_below(10.5) == 0.5
+}
+
 test "a coordinator stays small, however many digests it's sent" {
   is_sent = each(false, true)  // A digest that was sent has no buffer.
   var all = Digest.new(10)
