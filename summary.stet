@@ -275,6 +275,13 @@ pub spec fn Summary.follows(self, items: [Centroid]) -> Bool {
   @spans.size == items.size and every at in 0..items.size { is_span_of(@spans[at], items, at) }
 }
 
+// Whether, for this much of the weight at each end, no centroid is spread out from its mean.
+pub spec fn Summary.has_sharp_tails(self, tail: Int) -> Bool {
+  every span in @spans {
+    if span.start < tail or @weight - span.end < tail { span.low == span.mean == span.high }
+  }
+}
+
 // A percentile that falls in an exact centroid is exactly its number.
 pub proof fn exact_percentile(summary: Summary, items: [Centroid], at: Int, percent: Percent) {
   require summary.follows(items), 0 <= at < items.size, items[at].is_exact

@@ -197,6 +197,7 @@ pub fn Digest.summary(self) -> Summary? {
       and made.min == @min()
       and made.max == @max()
       and made.follows(@centroids())
+      and made.has_sharp_tails(@compression)
   }
 
   if @weight == 0 { none } else { summarize(@centroids()) }
