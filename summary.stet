@@ -71,15 +71,18 @@ pub fn summarize(items: [Centroid]) -> Summary {
   Summary { weight: start, min: items[0].mean, max: items[items.size - 1].mean, spans }
 }
 
+// Whether a centroid is all at its mean. A single number is, even if its sender didn't say so.
+fn is_point(item: Centroid) -> Bool { item.is_exact or item.weight == 1 }
+
 // Estimates the value at which one centroid's numbers end and the next one's begin. The heavier
-// centroid gets more of the gap, and an exact one needs none of it.
+// centroid gets more of the gap, and a point needs none of it.
 fn border(lower: Centroid, upper: Centroid) -> Finite {
   require lower.mean <= upper.mean
 
   claim lower.mean <= result <= upper.mean
 
-  if lower.is_exact { return lower.mean }
-  if upper.is_exact { return upper.mean }
+  if is_point(lower) { return lower.mean }
+  if is_point(upper) { return upper.mean }
   blend(lower.mean, upper.weight, upper.mean, lower.weight)
 }
 
@@ -88,9 +91,9 @@ fn spread(item: Centroid, floor: Finite, ceiling: Finite) -> (Finite, Finite) {
   require floor <= item.mean <= ceiling
 
   claim floor <= result.0 <= item.mean <= result.1 <= ceiling
-  claim if item.is_exact or item.mean == floor or item.mean == ceiling { result.0 == result.1 }
+  claim if is_point(item) or item.mean == floor or item.mean == ceiling { result.0 == result.1 }
 
-  reach = if item.is_exact { 0.0 } else { min(item.mean - floor, ceiling - item.mean) }
+  reach = if is_point(item) { 0.0 } else { min(item.mean - floor, ceiling - item.mean) }
   (max(item.mean - reach, floor), min(item.mean + reach, ceiling))  // Rounding can overshoot.
 }
 
@@ -260,14 +263,14 @@ spec fn is_curve(spans: [Span]) -> Bool {
     }
 }
 
-// Whether a span has this centroid's ranks and its mean, and no other value if it's exact.
+// Whether a span has this centroid's ranks and its mean, and only that if it's exact or single.
 spec fn is_span_of(span: Span, items: [Centroid], at: Int) -> Bool {
   require 0 <= at < items.size
 
   span.start == weight_of(items[..at])
     and span.end == span.start + items[at].weight
     and span.mean == items[at].mean
-    and if items[at].is_exact { span.low == span.high }
+    and if items[at].is_exact or items[at].weight == 1 { span.low == span.high }
 }
 
 // Whether this is a summary of these centroids.
