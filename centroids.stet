@@ -253,6 +253,14 @@ pub spec fn keeps_detail(items: [Centroid], compression: Int) -> Bool {
   }
 }
 
+// Whether each kept centroid, exact or not, is within the limit at its rank or is as it was given.
+pub spec fn merged_within_limit(kept: [Centroid], given: [Centroid], compression: Int) -> Bool {
+  every at in 0..kept.size {
+    fits_at(kept, at, weight_of(kept), compression)
+      or any item in given { identical(item, kept[at]) }
+  }
+}
+
 // Whether the centroid at this index and the one before it would be within the limit together.
 pub spec fn pair_fits_at(items: [Centroid], at: Int, total: Int, compression: Int) -> Bool {
   require 1 <= at < items.size

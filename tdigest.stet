@@ -9,7 +9,7 @@ import bytes { Bytes }
 import json { Json }
 import ./centroids {
   checked_weight, compress, ends_are_range, has_range, in_order, interleave, is_compact,
-  keeps_detail, sorted_by_mean, order_is_ignored, stands_for, weight_of,
+  keeps_detail, merged_within_limit, sorted_by_mean, order_is_ignored, stands_for, weight_of,
 }
 import ./floats
 import ./size { compact_is_short }
@@ -93,6 +93,14 @@ pub fn Digest.add(edit self, value: F64, weight: Int = 1) fails Problem {
       )
   }
 
+  claim if succeeds and weight > 0 {
+    merged_within_limit(
+      @centroids(),
+      (old self).held() + [Centroid { mean: value, weight, is_exact: true }],
+      @compression,
+    )
+  }
+
   if not value.is_finite() { fail :not_finite }
   if weight < 0 { fail :negative_weight }
   if weight == 0 { return }
@@ -121,6 +129,8 @@ pub fn Digest.merge(edit self, other: Digest) fails Problem {
       and @is_small()
   }
 
+  claim merged_within_limit(@centroids(), (old self).held() + other.held(), @compression)
+
   if other.compression < @compression { fail :too_coarse }
   if other.weight == 0 { return }
   @weight = @weight.checked_add(other.weight) else fail :too_heavy
@@ -137,6 +147,7 @@ pub fn Digest.merge(edit self, other: Digest) fails Problem {
 fn Digest.fold(edit self) {
   claim identical(self, Digest { ..old self, folded: @folded, buffer: @buffer })
   claim stands_for(@held(), (old self).held(), @compression) and @is_small()
+  claim merged_within_limit(@centroids(), (old self).held(), @compression)
 
   @folded = @centroids()
   @buffer.clear()
@@ -177,6 +188,7 @@ pub fn Digest.max(self) -> F64? {
 pub fn Digest.centroids(self) -> List<Centroid> {
   claim weight_of(result) == @weight and in_order(result) and keeps_detail(result, @compression)
   claim stands_for(result, @held(), @compression) and is_compact(result, @compression)
+  claim merged_within_limit(result, @held(), @compression)
   claim result.is_empty() == (@weight == 0)
   claim if @weight > 0 {
     result[0].mean == @lowest and result[result.size - 1].mean == @highest

@@ -56,6 +56,14 @@ fn digest_of(values: [F64], compression: Compression = 100) -> Digest {
   digest
 }
 
+test "equal numbers merge no further than different ones" {
+  count = each(30, 5000)
+  same = digest_of(List.filled(count, 7.0), 2).centroids()
+  different = digest_of(List.filled_by(count, i => F64(i)), 2).centroids()
+  expect same.map(each => each.weight) == different.map(each => each.weight)
+  expect same.all(each => each.is_exact)
+}
+
 test "workers' digests merge into one with all their weight and their rarest numbers" {
   var all = Digest.new()
   for worker in 0..4 {
