@@ -43,13 +43,17 @@ A Digest can be written and read with `json` or `bytes`.
 | `top_mean(p)`, `bottom_mean(p)` | The mean of the highest or the lowest p%. |
 | `mean()`, `weight`, `min`, `max` | The same, for all the numbers. |
 
-A percent is a decimal from 0 to 100 with up to 12 places. Write a literal such as `99.9`, or convert a float with `to_percent(x)`, which returns none if it's out of range. It's a caller's mistake, and panics, to pass a compression below 1, a NaN to `share_below`, or a `from` that's above `to`.
+A percent is a decimal from 0 to 100 with up to 12 places. Write a literal such as `99.9`, or convert a float with `to_percent(x)`, which rounds it, and returns none if that's out of range. It's a caller's mistake, and panics, to pass a compression below 1, a NaN to `share_below`, or a `from` that's above `to`.
 
 ## Accuracy and size
 
-A merged centroid weighs at most `2 * min(weight below it, weight above it) / compression`. By default that's 1% of the total in the middle, and the lowest and highest 100 numbers are kept exactly.
+A merged centroid weighs at most `2 * min(weight below it, weight above it) / compression`. By default that's 1% of the total in the middle, and the lowest and highest 100 numbers are kept exactly. A number counts as many times as its weight, so one heavy number can use up those 100.
 
-On the test streams, from the 0.1st percentile to the 99.9th, the rank is off by less than 3% of its distance to the nearer end, so the 99th is between the true 98.97th and 99.03rd. As with any t-digest, that isn't guaranteed for every order of arrival. Where the data has a wide gap, a centroid can straddle it, and a percentile there can be a value that never occurred.
+On the test streams, from the 0.1st percentile to the 99.9th, the rank is off by less than 3% of its distance to the nearer end, so the 99th is between the true 98.97th and 99.03rd. As with any t-digest, that isn't guaranteed for every order of arrival. It reached 5% for thousands of small digests that were merged in pairs, and about 20% for numbers that closed in on zero from both sides, over hundreds of powers of ten.
+
+Where the data has a wide gap, a centroid can straddle it or be spread into it. A percentile there can be a value that never occurred, and a trimmed mean that's cut there can be far off, so trim well clear of outliers.
+
+If the numbers differ only in their last few digits, as timestamps can, one more is too light to move a heavy centroid's mean. The median and the mean of such streams came out low by under 0.5% of their range, up to 100 million numbers.
 
 The number of centroids grows with the logarithm of the weight. A billion numbers made about 2,200, at 24 bytes each. On one machine, bench/main.stet took about 40 ns to add a number, 40 ns for a percentile and 40 µs for a merge.
 
@@ -59,8 +63,8 @@ Of a digest, through any adds and merges:
 
 - The centroids' weights add up to exactly the weight received, and the minimum and the maximum are exact.
 - A centroid that isn't exact is within the size limit at its rank. Exact ones never have more weight at a value than was received there, so a blurred one can't pass for exact.
-- The step that merges neighbors does so only when the size limit allows it, even if they're equal.
-- The rarest numbers keep their values: at each end, as much weight as the compression.
+- Neighbors merge only when the size limit allows it, even if they're equal.
+- The rarest numbers keep their values: at each end, as much weight as the compression. A summary never spreads those out.
 - It stays small. No neighbors are left that could have merged, so there are at most `2 * (compression + 1)` centroids for each bit of the weight. By default that's 6,060 for a billion numbers. The buffer holds fewer than there are centroids, or than 2,048.
 - `add` and `merge` fail in just the cases above, and then change nothing.
 
@@ -69,7 +73,7 @@ Of one summary, rounding errors included:
 - The minimum and the maximum are the 0th and the 100th percentile, and a higher percentile never gives a lower answer.
 - A percentile that falls in an exact centroid is exactly its number.
 - The share below a value is from 0 to 1, and never falls as the value rises. It's 0 up to the minimum, and 1 above the maximum.
-- An average is between its two percentiles, and so between the minimum and the maximum. That it isn't NaN is partly checked at run time, as below.
+- An average is between its two percentiles, and so between the minimum and the maximum. It's clamped to them, so this doesn't show that it's close. That it isn't NaN is partly checked at run time, as below.
 
 The centroids that a digest writes are always accepted by a reader, and give a digest with the same centroids, weight and range. And the package's own code doesn't overflow or index out of range.
 
@@ -82,7 +86,8 @@ The centroids that a digest writes are always accepted by a reader, and give a d
 
 These are compared with a model that keeps every number, or with worked examples:
 
-- How close the estimates are, and that averages and shares are exact while nothing has merged.
+- How close the estimates are, near zero and far from it.
+- That while nothing has merged, averages and shares are right apart from rounding, and that a whole centroid counts as its mean.
 - That a merged centroid has the right mean, and that the digest still calls one exact if all its numbers are equal.
 - That the JSON or the bytes decode to the centroids that were written.
 - Which problem a refused call names, and how `to_percent` rounds.
