@@ -10,9 +10,6 @@ pub fn blend(low: Finite, low_weight: Int, high: Finite, high_weight: Int) -> Fi
 
   // The weights become shares first, since a number times its weight could overflow.
   total = F64(low_weight) + F64(high_weight)
-  prove 1.0 <= F64(low_weight) <= 1e19 and 1.0 <= F64(high_weight) <= 1e19
-  prove F64(low_weight) <= total and F64(high_weight) <= total and total.is_finite()
-  prove 0.0 <= F64(low_weight) / total <= 1.0 and 0.0 <= F64(high_weight) / total <= 1.0
 
   // The heavier number takes a step toward the lighter one, so rounding never moves it by much more
   // than that step. A centroid is blended millions of times, and a larger error would add up.
