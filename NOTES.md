@@ -1,28 +1,38 @@
 # Notes
 
 ## Open questions
-- **Can a weight be a fraction?** SPEC.md says that weights add up exactly, which floats don't. So a weight is a whole number, and a caller with fractions has to scale them first.
-- **Which end is "the worst"?** It's the top for delays and the bottom for profits, so there's an average for each.
-- **What is the size limit?** SPEC.md gives no formula. Here it's twice the weight between a centroid and the nearer end, divided by the compression.
-- **Should a digest with a lower compression merge in?** It's refused, even if it's empty, since its centroids could be over the limit. The alternative is for the result to take the lower compression, and lose detail without a word.
-- **Are senders trusted?** They are. A digest that passes the reader's check is believed, and held at the size that it came in until its next fold. A caller with untrusted senders has to check who they are, and limit their size and weight.
-- **Must the overall mean be exact?** It's worked out from the centroids, so for numbers that differ only in their last few digits it can be off by about 0.25% of their range. Keeping an exact sum would mend that, but would change what's saved.
+None.
 
 ## Rules that must always hold
 1. No weight is lost or made up: the centroids add up to exactly what was received.
 2. The minimum and the maximum are exactly the lowest and the highest number received.
 3. Asking for a higher percentile never gives a lower answer.
 4. Neighboring centroids merge only when the size limit at their rank allows it, so the rarest values are never blurred.
-5. No percentile or average is NaN, or outside the range of the numbers received.
+5. No percentile or average, and no bound of one, is NaN or outside the range of the numbers received.
 6. Input that's refused leaves the digest as it was.
 7. A centroid calls itself exact only if all its numbers are equal.
 8. The share below a value never falls as the value rises.
 9. A digest stays small through adds and merges: its size grows only with the logarithm of its weight.
+10. The true answer, from all the numbers received, is within its bounds, whatever the order of adds, merges and saves. Only a share or an average may miss, and only by rounding. So "met" and "missed" are never wrong.
+11. Every estimate is within its own bounds.
+12. Neither bound of a percentile, a share or a count ever falls as the percent or the value rises.
 
 ## Other rules
+- A weight is a whole number, so a caller with fractions has to scale them first.
+- Both tails have an average, since the worst is the top for delays and the bottom for profits.
+- The size limit is twice the weight between a centroid and the nearer end, divided by the compression.
+- A digest with a lower compression is refused by a merge, even if it's empty.
+- Senders are trusted. A digest that passes the reader's check is believed, ranges included, and held at the size that it came in until its next fold. A caller with untrusted senders has to check who they are, and limit their size and weight.
+- The overall mean comes from the centroids, so for numbers that differ only in their last few digits it can be off by about 0.25% of their range.
+- A centroid's range is exactly the lowest and the highest number in it. Ranges may overlap, and have no say in which centroids merge.
+- A question's bounds are its answers with every centroid's numbers all at its lowest, and all at its highest, the smaller first. They have the estimate's arguments, edges and refusals.
+- The bounds of a count, which is the weight at or below a value, are exact whole numbers. The value may be infinite, but not NaN.
+- A target is met if the count's lower bound reaches its percent, missed if the upper bound doesn't, and otherwise unknown. That's exact at any weight, and 0% is always met.
+- A digest that was saved without ranges gives the estimates that it gave then. Its blurred centroids reach from its minimum to its maximum, and keep that range through later merges and saves.
+- The reader refuses a range that has only one end, leaves out its centroid's mean, reaches past the digest's minimum or maximum, or has any width though its centroid is exact or weighs 1.
 - The mean of a range with no width is the percentile there, so `top_mean(0)` is the maximum.
 - A number that's heavier than the size limit stays as one exact centroid, and is never split.
 - A merge keeps the compression of the digest that's merged into.
-- Asking a digest for a summary or its centroids doesn't change it. One that's written and read back has had its buffer folded, so its later estimates can differ slightly from the original's.
+- Asking a digest for a summary or its centroids doesn't change it. One that's written and read back has had its buffer folded, so its later estimates and bounds can differ slightly from the original's.
 - A centroid of weight 1 from outside is answered for as an exact one, however it's marked.
 - 0.0 and -0.0 count as the same number.
