@@ -7,8 +7,15 @@ pub type Weight = Int where it >= 1
 // A higher compression keeps more centroids, and so gives closer estimates.
 pub type Compression = Int where it >= 1
 
-// A cluster of numbers. It's exact if they're all equal to its mean.
-pub data Centroid { mean: Finite, weight: Weight, is_exact: Bool }
+// A cluster of numbers, from its lowest to its highest. It's exact if they're all equal to its
+// mean.
+pub data Centroid { mean: Finite, weight: Weight, is_exact: Bool, low: Finite, high: Finite }
+  where low <= mean <= high and (low == high or (not is_exact and weight > 1))
+
+// Returns a centroid whose numbers all have this value.
+pub fn point(value: Finite, weight: Weight = 1) -> Centroid {
+  Centroid { mean: value, weight, is_exact: true, low: value, high: value }
+}
 
 // Whether a merged centroid may have this weight, given the weight on each side of it. The limit
 // shrinks toward both ends, where it's 0.
@@ -18,18 +25,22 @@ pub fn fits_limit(weight: Int, below: Int, above: Int, compression: Compression)
   i128(weight) * compression <= 2 * i128(min(below, above))
 }
 
-fn joined(low: Centroid, high: Centroid) -> Centroid {
-  require low.mean <= high.mean
-  proved require low.weight + high.weight <= Int.max_value()
+fn joined(lower: Centroid, upper: Centroid) -> Centroid {
+  require lower.mean <= upper.mean
+  proved require lower.weight + upper.weight <= Int.max_value()
 
-  claim low.mean <= result.mean <= high.mean
-  claim result.weight == low.weight + high.weight
-  claim result.is_exact == (low.is_exact and high.is_exact and low.mean == high.mean)
+  claim lower.mean <= result.mean <= upper.mean
+  claim result.weight == lower.weight + upper.weight
+  claim result.is_exact == (lower.is_exact and upper.is_exact and lower.mean == upper.mean)
+  claim result.low == min(lower.low, upper.low) and result.high == max(lower.high, upper.high)
 
+  // Ranges can overlap, so either centroid may have either end.
   Centroid {
-    mean: blend(low.mean, low.weight, high.mean, high.weight),
-    weight: low.weight + high.weight,
-    is_exact: low.is_exact and high.is_exact and low.mean == high.mean,
+    mean: blend(lower.mean, lower.weight, upper.mean, upper.weight),
+    weight: lower.weight + upper.weight,
+    is_exact: lower.is_exact and upper.is_exact and lower.mean == upper.mean,
+    low: min(lower.low, upper.low),
+    high: max(lower.high, upper.high),
   }
 }
 

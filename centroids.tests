@@ -1,4 +1,4 @@
-fn exact(mean: Finite, weight: Weight = 1) -> Centroid { Centroid { mean, weight, is_exact: true } }
+fn exact(mean: Finite, weight: Weight = 1) -> Centroid { point(mean, weight) }
 
 fn compressed(items: [Centroid], compression: Compression) -> List<Centroid> {
   compress(items, items.sum(item => item.weight), compression)
@@ -18,7 +18,7 @@ test "centroids are big in the middle and tiny at the ends" {
 test "a merged centroid has the weighted mean, and is exact only if its numbers are equal" {
   low = exact(-9.0, 10)
   high = exact(9.0, 10)
-  mixed = Centroid { mean: 2.0, weight: 4, is_exact: false }
+  mixed = Centroid { mean: 2.0, weight: 4, is_exact: false, low: 1.0, high: 5.0 }
   expect compressed([low, exact(1.0, 3), exact(5.0), high], 2) == [low, mixed, high]
   expect compressed([low, exact(1.0, 3), exact(1.0), high], 2) == [low, exact(1.0, 4), high]
 
@@ -27,6 +27,14 @@ test "a merged centroid has the weighted mean, and is exact only if its numbers 
     blurred = Centroid { ..mixed, weight: pair[0].weight + pair[1].weight }
     expect compressed([low, pair[0], pair[1], high], 2) == [low, blurred, high]
   }
+}
+
+test "a merged centroid reaches as far as either of its parts did" {
+  wide = Centroid { mean: each(1.0, 3.0), weight: 2, is_exact: false, low: -5.0, high: 7.0 }
+  narrow = Centroid { mean: 2.0, weight: 2, is_exact: false, low: 1.5, high: 2.5 }
+  items = sorted_by_mean([exact(-9.0, 10), wide, narrow, exact(9.0, 10)])
+  expect compressed(items, 2).map(each => (each.low, each.high))
+    == [(-9.0, -9.0), (-5.0, 7.0), (9.0, 9.0)]
 }
 
 test "a number that's heavier than the limit stays whole and alone" {

@@ -1,7 +1,13 @@
 import math
+import ./centroids { point }
 
-fn exact(mean: Finite, weight: Int = 1) -> Centroid { Centroid { mean, weight, is_exact: true } }
-fn mixed(mean: Finite, weight: Int) -> Centroid { Centroid { mean, weight, is_exact: false } }
+fn exact(mean: Finite, weight: Int = 1) -> Centroid { point(mean, weight) }
+
+// A blurred centroid whose range says nothing, unless it's a single number.
+fn mixed(mean: Finite, weight: Int) -> Centroid {
+  (low, high) = if weight == 1 { (mean, mean) } else { (-F64.max_value(), F64.max_value()) }
+  Centroid { mean, weight, is_exact: false, low, high }
+}
 
 // The numbers from 1 to count, none of them merged.
 fn counting(count: Size) -> Summary {
@@ -96,8 +102,8 @@ fn summary_of_any(parts: [(Finite, u64, u8, Bool)]) -> (Summary, List<Centroid>)
 
   items = parts
     .map(((mean, size, shift, is_exact)) => {
-      weight = Int(size >> (1 + shift % 63)) / parts.size
-      Centroid { mean, weight: max(weight, 1), is_exact }
+      weight = max(Int(size >> (1 + shift % 63)) / parts.size, 1)
+      if is_exact { exact(mean, weight) } else { mixed(mean, weight) }
     })
     .sorted_by(each => each.mean)
   (summarize(items), items)
@@ -125,7 +131,7 @@ test "the mean of whole centroids comes from their means, and not from their nei
   parts: [(Finite, Bool); 5],
 ) {
   items = parts
-    .map(((mean, is_exact)) => Centroid { mean, weight: 20, is_exact })
+    .map(((mean, is_exact)) => if is_exact { exact(mean, 20) } else { mixed(mean, 20) })
     .sorted_by(each => each.mean)
   for to in 1..=5 {
     for from in 0..to {

@@ -9,9 +9,10 @@ import bytes { Bytes }
 import json { Json }
 import ./centroids {
   checked_weight, compress, ends_are_range, has_range, in_order, interleave, is_compact,
-  keeps_detail, merged_within_limit, sorted_by_mean, order_is_ignored, stands_for, weight_of,
+  keeps_detail, merged_within_limit, sorted_by_mean, order_is_ignored, point, stands_for, weight_of,
 }
 import ./floats
+import ./saving { restored, to_saved }
 import ./size { compact_is_short }
 import ./summary { summarize }
 
@@ -21,6 +22,7 @@ pub type Finite = floats.Finite
 pub type Weight = centroids.Weight
 pub type Compression = centroids.Compression
 pub type Centroid = centroids.Centroid
+pub type SavedCentroid = saving.SavedCentroid
 pub type Percent = summary.Percent
 pub type Threshold = summary.Threshold
 pub type Summary = summary.Summary
@@ -86,19 +88,11 @@ pub fn Digest.add(edit self, value: F64, weight: Int = 1) fails Problem {
     @weight == old @weight + weight
       and @min() == min((old self).min() else value, value)
       and @max() == max((old self).max() else value, value)
-      and stands_for(
-        @held(),
-        (old self).held() + [Centroid { mean: value, weight, is_exact: true }],
-        @compression,
-      )
+      and stands_for(@held(), (old self).held() + [point(value, weight)], @compression)
   }
 
   claim if succeeds and weight > 0 {
-    merged_within_limit(
-      @centroids(),
-      (old self).held() + [Centroid { mean: value, weight, is_exact: true }],
-      @compression,
-    )
+    merged_within_limit(@centroids(), (old self).held() + [point(value, weight)], @compression)
   }
 
   if not value.is_finite() { fail :not_finite }
@@ -107,7 +101,7 @@ pub fn Digest.add(edit self, value: F64, weight: Int = 1) fails Problem {
   @weight = @weight.checked_add(weight) else fail :too_heavy
   @lowest = min(@lowest, value)
   @highest = max(@highest, value)
-  @buffer.push(Centroid { mean: value, weight, is_exact: true })
+  @buffer.push(point(value, weight))
   if @buffer.size >= max(smallest_batch, @folded.size) { @fold() }
 }
 
@@ -216,30 +210,36 @@ pub fn Digest.summary(self) -> Summary? {
 }
 
 // A digest as it's sent to another process, in JSON or bytes.
-pub data Saved { compression: Compression, centroids: List<Centroid> }
+pub data Saved { compression: Compression, centroids: List<SavedCentroid> }
 
 pub Digest is Json, Bytes
 
 pub Digest is StandIn {
-  rejection = "must have centroids that are in order, within the size limit and not too heavy"
+  rejection = "must have possible ranges, and be in order, within the size limit and not too heavy"
 
-  fn stand_in(self) -> Saved { Saved { compression: @compression, centroids: @centroids() } }
+  fn stand_in(self) -> Saved {
+    Saved { compression: @compression, centroids: @centroids().map(to_saved) }
+  }
 
   fn from_stand_in(take saved: Saved) -> Digest? {
     claim (result is not none)
-      == (weight_of(saved.centroids) <= Int.max_value()
-        and in_order(saved.centroids)
-        and keeps_detail(saved.centroids, saved.compression))
+      == (restored(saved.centroids) is some(items)
+        and weight_of(items) <= Int.max_value()
+        and in_order(items)
+        and keeps_detail(items, saved.compression))
     claim if result is some(digest) {
-      digest.compression == saved.compression and identical(digest.held(), saved.centroids)
+      digest.compression == saved.compression
+        and restored(saved.centroids) is some(items)
+        and identical(digest.held(), items)
     }
 
     // What a digest wrote is compact. Any other centroids are kept as they came, until a fold.
-    claim if result is some(digest) and is_compact(saved.centroids, saved.compression) {
+    claim if result is some(digest) and is_compact(digest.held(), saved.compression) {
       digest.is_small()
     }
 
-    Saved { compression, centroids: folded } = take saved
+    compression = saved.compression
+    folded = try restored(saved.centroids)
     weight = try checked_weight(folded, compression)
     if folded.is_empty() { return Digest.new(compression) }
     (lowest, highest) = (folded[0].mean, folded[folded.size - 1].mean)

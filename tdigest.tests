@@ -135,6 +135,7 @@ test "bytes that an earlier version wrote are read as they were" {
     == [(1.0, 1, true), (2.0, 1, true), (3.5, 2, false), (5.0, 1, true), (6.0, 1, true)]
 }
 
+// The JSON that was written before centroids had ranges.
 fn json_of(compression: Int, items: [(Str, Int, Bool)]) -> Text {
   parts = items.map(
     ((mean, weight, is_exact)) => "\{\"mean\":{mean},\"weight\":{weight},\"is_exact\":{is_exact}}"
@@ -142,7 +143,10 @@ fn json_of(compression: Int, items: [(Str, Int, Bool)]) -> Text {
   "\{\"compression\":{compression},\"centroids\":[{parts.join(",")}]}"
 }
 
-expect json.encode(digest_of([2.5, 1.5])) == json_of(100, [("1.5", 1, true), ("2.5", 1, true)])
+expect json.encode(digest_of([2.5, 1.5]))
+  == `{"compression":100,"centroids":[`
+    + `{"mean":1.5,"weight":1,"is_exact":true,"low":1.5,"high":1.5},`
+    + `{"mean":2.5,"weight":1,"is_exact":true,"low":2.5,"high":2.5}]}`
 
 test "a digest that breaks a rule isn't read" {
   expect json.decode<Digest>(json_of(2, [("1", 5, true), ("2", 5, false), ("3", 5, true)])).weight

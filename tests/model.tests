@@ -1,9 +1,9 @@
 // Compares the digest with a plain model that keeps every number, using only what a caller can.
 
-import bytes
 import json
 import random
-import tdigest { Compression, Digest, Finite, Percent, Summary, to_percent }
+import tdigest { Compression, Digest, Finite, Percent, to_percent }
+import ./helpers { Trip, sent, summary_of }
 
 data Sample { value: F64, weight: Int }
 
@@ -46,8 +46,6 @@ fn digest_of(samples: [Sample], compression: Compression = 100) -> Digest {
   for sample in samples { digest.add(sample.value, sample.weight) }
   digest
 }
-
-fn summary_of(digest: Digest) -> Summary { digest.summary() else panic("the digest is empty") }
 
 test "with too high a compression to merge, every answer is the model's" (
   pairs: [(i8, u8)],
@@ -102,14 +100,9 @@ test "the rules hold for any floats, through adds, merges and trips through JSON
         samples.extend(batch)
       }
       :send(is_json) => {
-        sent = digest.centroids()
-        digest = if is_json {
-          json.decode<Digest>(json.encode(digest))
-        } else {
-          bytes.try_decode<Digest>(bytes.encode(digest)) else panic("it was just written")
-        }
-
-        expect digest.centroids() == sent
+        written = digest.centroids()
+        digest = sent(digest, if is_json { :by_json } else { :by_bytes })
+        expect digest.centroids() == written
       }
     }
   }
@@ -187,6 +180,43 @@ test "the rarest numbers are never blurred, and a blurred one never passes for e
   for value in exact {
     expect kept.count(each => each.is_exact and each.mean == value)
       <= numbers.count(number => number == value)
+  }
+}
+
+// The numbers that a centroid has taken in.
+data Group { mean: F64, numbers: List<F64> }
+
+// Shares out the groups' numbers, in order of their means, among the centroids that they merged
+// into.
+fn regrouped(groups: [Group], digest: Digest) -> List<Group> {
+  var numbers = groups.sorted_by(each => each.mean).flat_map(each => each.numbers)
+  var out = List<Group>()
+  for centroid in digest.centroids() {
+    rest = numbers.split_off(centroid.weight)
+    out.push(Group { mean: centroid.mean, numbers: replace(edit numbers, rest) })
+  }
+
+  out
+}
+
+test "each centroid's range is exactly that of the numbers in it" (
+  compression: Coarse,
+  batches: [(List<(i8, Light)>, Trip)],
+) {
+  var digest = Digest.new(compression), groups = List<Group>()
+  for (batch, trip) in batches {
+    samples = batch.map(((value, weight)) => Sample { value: F64(value), weight })
+    added =
+      samples.map(each => Group { mean: each.value, numbers: List.filled(each.weight, each.value) })
+
+    // A digest that's sent has merged its numbers, and one that stays still has them in its buffer.
+    worker = sent(digest_of(samples, compression), trip)
+    digest.merge(worker)
+    groups =
+      regrouped(groups + if trip is :stays { added } else { regrouped(added, worker) }, digest)
+    for at, centroid in digest.centroids() {
+      expect groups[at].numbers.min() == centroid.low and groups[at].numbers.max() == centroid.high
+    }
   }
 }
 
