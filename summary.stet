@@ -2,7 +2,8 @@
 //
 // Each centroid becomes a span of ranks, over which the value rises in a straight line. The line is
 // centered on the centroid's mean, so averages are kept, and it stops short of its neighbors'
-// lines, so the value never falls. Every answer is read from this one curve.
+// lines, so the value never falls. It also stays inside the centroid's own range, which keeps every
+// estimate within its bounds.
 
 import math { ExactSum }
 import ./centroids { Centroid, in_order, weight_of }
@@ -62,7 +63,7 @@ pub fn summarize(items: [Centroid]) -> Summary {
     }
 
     ceiling = if at + 1 < items.size { border(item, items[at + 1]) } else { item.mean }
-    (low, high) = spread(item, floor, ceiling)
+    (low, high) = spread(item, max(floor, item.low), min(ceiling, item.high))
     spans.push(Span { start, end: start + item.weight, low, mean: item.mean, high })
     start += item.weight
     floor = ceiling

@@ -40,6 +40,13 @@ test "a merged centroid is spread evenly about its mean, and not toward a far ou
   expect percents.map(p => ramp().percentile(p)) == [0.0, 5.0, 10.0, 20.0, 50.0, 80.0, 500.0]
 }
 
+test "a merged centroid is spread no further than the nearer end of its range" {
+  (low, high) = each((40.0, 90.0), (10.0, 60.0))
+  summary = summarize([exact(0.0), Centroid { ..mixed(50.0, 8), low, high }, exact(100.0)])
+  percents: List<Percent> = [30, 50, 90]
+  expect percents.map(p => summary.percentile(p)) == [45.0, 50.0, 60.0]
+}
+
 test "the rarest number is found beside the heaviest" {
   summary = summarize([exact(-1.0), exact(0.0, Int.max_value() - 2), exact(1.0)])
   expect summary.percentile(0) == -1.0 and summary.percentile(100) == 1.0

@@ -47,6 +47,11 @@ test "a centroid has its lowest and highest number, even after it's saved" {
     == [(0.0, 0.0, 0.0, 1), (49.0, 50.0, 51.0, 2), (100.0, 100.0, 100.0, 1)]
 }
 
+test "an estimate isn't spread past its centroid's range" {
+  summary = summary_of(sent(close_pair(), each(Trip.all)))
+  expect summary.percentile(75) == 51.0 and summary.share_below(40.0) == 0.25
+}
+
 test "ranges may overlap" {
   expect ranges_of(overlapping())
     == [(0.0, 0.0, 0.0, 1), (20.0, 20.0, 20.0, 1), (10.0, 50.0, 90.0, 2), (100.0, 100.0, 100.0, 1)]
