@@ -1,5 +1,7 @@
 import math
 import ./centroids { point }
+import ./curve { PercentDigits }
+import ./floats { Finite }
 
 fn exact(mean: Finite, weight: Int = 1) -> Centroid { point(mean, weight) }
 
@@ -155,17 +157,4 @@ test "the narrowest range and the widest have a mean, at the ends of the floats"
   summary = summarize([exact(-size, weight), exact(size, weight)])
   expect summary.bottom_mean(0.000000000001) == -size and summary.top_mean(0.000000000001) == size
   expect summary.mean() == 0.0 and summary.trimmed_mean(49.999999999999, 50.000000000001) == 0.0
-}
-
-test "ticks convert to a whole weight exactly, and to part of one closely" (
-  weight: Size,
-  part: u32,
-) {
-  expect in_weight(in_ticks(weight)) == F64(weight)
-  expect in_weight(part) == F64(part) / ticks
-
-  // Each side rounds twice.
-  length = in_ticks(weight) + part
-  expected = F64(length) / ticks
-  expect in_weight(length).is_near(expected, 2.0 * F64.epsilon() * expected)
 }

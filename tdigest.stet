@@ -11,20 +11,21 @@ import ./centroids {
   checked_weight, compress, ends_are_range, has_range, in_order, interleave, is_compact,
   keeps_detail, merged_within_limit, sorted_by_mean, order_is_ignored, point, stands_for, weight_of,
 }
+import ./curve
 import ./floats
 import ./saving { restored, to_saved }
 import ./size { compact_is_short }
 import ./summary { summarize }
 
-pub type PercentDigits = summary.PercentDigits
+pub type PercentDigits = curve.PercentDigits
 
 pub type Finite = floats.Finite
 pub type Weight = centroids.Weight
 pub type Compression = centroids.Compression
 pub type Centroid = centroids.Centroid
 pub type SavedCentroid = saving.SavedCentroid
-pub type Percent = summary.Percent
-pub type Threshold = summary.Threshold
+pub type Percent = curve.Percent
+pub type Threshold = curve.Threshold
 pub type Summary = summary.Summary
 
 // A fold visits every centroid, so it waits for at least as many numbers, and at least this many.

@@ -1,0 +1,345 @@
+// The value at each rank, as some centroids describe it.
+//
+// Each centroid becomes a span of ranks, over which the value rises in a straight line. The line is
+// centered on the centroid's mean, so averages are kept, and it stops short of its neighbors'
+// lines, so the value never falls. It also stays inside the centroid's own range, which keeps every
+// estimate within its bounds.
+
+import math { ExactSum }
+import ./centroids { Centroid, in_order, weight_of }
+import ./floats { Finite, blend, interpolate, interpolate_rises, locate, locate_rises }
+
+// It's a decimal so that 99.9% of 1,000 is exactly 999, and never a rounding error past it.
+pub type PercentDigits = Decimal(12)
+pub type Percent = PercentDigits where 0 <= it <= 100
+
+// A value to compare with. It may be infinite.
+pub type Threshold = F64 where not it.is_nan()
+
+// A position is a rank in ticks. A unit of weight has as many ticks as 100% has units, so every
+// percent falls on a whole tick.
+const ticks = 100_000_000_000_000
+
+// A span is divided into more steps than a float can tell apart, so counting whole ones is
+// harmless.
+const steps_per_tick = 4096
+const steps = ticks * steps_per_tick
+
+type Span { start: Int, end: Int, low: Finite, mean: Finite, high: Finite }
+  where 0 <= start < end and low <= mean <= high
+
+// It's never empty.
+pub type Curve {
+  pub readonly weight: Int,
+  pub readonly min: F64,
+  pub readonly max: F64,
+  spans: List<Span>,
+}
+  claim @spans.size >= 1 and is_curve(@spans)
+  claim @spans[@spans.size - 1].end == @weight
+  claim @spans[0].low == @spans[0].high == @min
+  claim @spans[@spans.size - 1].low == @spans[@spans.size - 1].high == @max
+
+pub fn curve_of(items: [Centroid]) -> Curve {
+  proved require items.size >= 1 and in_order(items) and weight_of(items) <= Int.max_value()
+
+  claim result.weight == weight_of(items)
+  claim result.min == items[0].mean and result.max == items[items.size - 1].mean
+  claim result.follows(items)
+
+  var spans = List<Span>(), start = 0, floor = items[0].mean
+  for at, item in items {
+    invariant spans.size == at and start == weight_of(items[..at]) and is_curve(spans)
+    invariant every i in 0..at { is_span_of(spans[i], items, i) }
+    invariant every span in spans { span.end <= start and span.high <= floor }
+    invariant if at == 0 {
+      floor == items[0].mean
+    } else {
+      spans[0].low == spans[0].high == items[0].mean and spans[at - 1].end == start
+    }
+
+    invariant if at == items.size {
+      spans[at - 1].low == spans[at - 1].high == items[at - 1].mean
+    }
+
+    ceiling = if at + 1 < items.size { border(item, items[at + 1]) } else { item.mean }
+    (low, high) = spread(item, max(floor, item.low), min(ceiling, item.high))
+    spans.push(Span { start, end: start + item.weight, low, mean: item.mean, high })
+    start += item.weight
+    floor = ceiling
+  }
+
+  Curve { weight: start, min: items[0].mean, max: items[items.size - 1].mean, spans }
+}
+
+// Whether a centroid is all at its mean. A single number is, even if its sender didn't say so.
+fn is_point(item: Centroid) -> Bool { item.is_exact or item.weight == 1 }
+
+// Estimates the value at which one centroid's numbers end and the next one's begin. The heavier
+// centroid gets more of the gap, and a point needs none of it.
+fn border(lower: Centroid, upper: Centroid) -> Finite {
+  require lower.mean <= upper.mean
+
+  claim lower.mean <= result <= upper.mean
+
+  if is_point(lower) { return lower.mean }
+  if is_point(upper) { return upper.mean }
+  blend(lower.mean, upper.weight, upper.mean, lower.weight)
+}
+
+// Returns the widest range that's centered on a centroid's mean and is inside its borders.
+fn spread(item: Centroid, floor: Finite, ceiling: Finite) -> (Finite, Finite) {
+  require floor <= item.mean <= ceiling
+
+  claim floor <= result.0 <= item.mean <= result.1 <= ceiling
+  claim if is_point(item) or item.mean == floor or item.mean == ceiling { result.0 == result.1 }
+
+  reach = if is_point(item) { 0.0 } else { min(item.mean - floor, ceiling - item.mean) }
+  (max(item.mean - reach, floor), min(item.mean + reach, ceiling))  // Rounding can overshoot.
+}
+
+// Returns the lowest value that has at least this percent of the weight at or below it.
+pub fn Curve.percentile(self, percent: Percent) -> F64 {
+  claim @min <= result <= @max
+  claim if percent == 0 { result == @min }
+  claim if percent == 100 { result == @max }
+
+  position = @position_of(percent)
+  @spans[@span_at(position)].value_at(position)
+}
+
+// Returns the share of the weight that's strictly below a value, from 0 to 1.
+pub fn Curve.share_below(self, value: Threshold) -> F64 {
+  claim 0.0 <= result <= 1.0
+  claim if value <= @min { result == 0.0 }
+  claim if value > @max { result == 1.0 }
+
+  span = @spans.get(@spans.partition_point(each => each.high < value)) else return 1.0
+  before = share_of(span.start, @weight)
+  if value <= span.low { return before }
+  after = share_of(span.end, @weight)
+  prove before <= after by { shares_rise(span.start, span.end, @weight) }
+  interpolate(before, after, locate(span.low, span.high, value))
+}
+
+// Returns the mean of the weight between two percentiles, or that percentile if they're equal.
+pub fn Curve.trimmed_mean(self, from: Percent, to: Percent) -> F64 {
+  require from <= to
+
+  claim @min <= @percentile(from) <= result <= @percentile(to) <= @max
+  claim before ExactSum.add_product(_, value, share) { value.is_finite() and share.is_finite() }
+
+  proof values_rise(self, from, to)
+  if from == to { return @percentile(from) }
+  start = @position_of(from)
+  end = @position_of(to)
+
+  // Weights are scaled by a power of two, which is exact, to total less than 1. So the sum can't
+  // overflow.
+  whole = in_weight(end - start)
+  prove end - start >= 1
+  prove 1e-15 <= whole <= 1e25
+  total = scaled_below_one(whole)
+  scale = total / whole
+  prove 0.0 <= scale <= 1e16
+  var sum = ExactSum.new()
+  for span in @spans[@span_at(start)..=@span_at(end)] {
+    first = max(start, in_ticks(span.start))
+    last = min(end, in_ticks(span.end))
+    sum.add_product(span.mean_between(first, last), in_weight(last - first) * scale)
+  }
+
+  // ExactSum has no claims, so what it makes of those finite terms is checked here.
+  scaled = sum.value()
+  if scaled.is_nan() { panic("a sum of finite terms isn't NaN") }
+  (scaled / total).clamp(@percentile(from), @percentile(to))  // Rounding can overshoot.
+}
+
+fn share_of(part: Int, whole: Int) -> F64 {
+  require 0 <= part <= whole, whole >= 1
+
+  claim 0.0 <= result <= 1.0
+
+  F64(part) / F64(whole)
+}
+
+fn Curve.position_of(self, percent: Percent) -> i128 {
+  claim 0 <= result <= @weight * ticks
+
+  i128(@weight) * percent.units
+}
+
+// Returns the index of the first span that reaches a position.
+fn Curve.span_at(self, position: i128) -> Int {
+  require 0 <= position <= in_ticks(@weight)
+
+  claim 0 <= result < @spans.size
+  claim @spans[result].start * ticks <= position <= @spans[result].end * ticks
+  claim if result > 0 { @spans[result].start * ticks < position }
+
+  @spans.partition_point(span => in_ticks(span.end) < position)
+}
+
+fn in_ticks(rank: Int) -> i128 { i128(rank) * ticks }
+
+// Converts a number of ticks to a weight. The whole part is split off first, since a float can hold
+// a weight exactly where it couldn't hold that many ticks.
+fn in_weight(length: i128) -> F64 {
+  require 0 <= length <= in_ticks(Int.max_value())
+
+  claim 0.0 <= result <= 1e25
+  claim if length >= 1 { result >= 1e-15 }
+
+  (whole, part) = (Int(length / ticks), Int(length % ticks))
+  F64(whole) + F64(part) / ticks
+}
+
+// Returns a number times whichever power of two leaves it just under 1.
+fn scaled_below_one(value: F64) -> F64 {
+  require 1e-15 <= value <= 1e25
+
+  claim 0.5 <= result < 1.0
+
+  value.frexp().0
+}
+
+// A whole span counts as its centroid's mean. The middle of its line won't do, since a small mean
+// is rounded away when the ends are far apart.
+fn Span.mean_between(self, first: i128, last: i128) -> F64 {
+  require in_ticks(@start) <= first <= last <= in_ticks(@end)
+
+  claim @low <= result <= @high
+
+  if last - first == in_ticks(@end - @start) { @mean } else { @value_at((first + last) / 2) }
+}
+
+fn Span.value_at(self, position: i128) -> F64 {
+  require in_ticks(@start) <= position <= in_ticks(@end)
+
+  claim @low <= result <= @high
+
+  interpolate(@low, @high, share_of(@progress_at(position), steps))
+}
+
+// Returns how far through this span a position is, in steps.
+fn Span.progress_at(self, position: i128) -> Int {
+  require in_ticks(@start) <= position <= in_ticks(@end)
+
+  claim 0 <= result <= steps
+
+  Int((position - in_ticks(@start)) * steps_per_tick / (@end - @start))
+}
+
+// The spans cover the ranks from 0 up with no gap, and their values never fall.
+spec fn is_curve(spans: [Span]) -> Bool {
+  (every at, span in spans {
+    span.start == if at == 0 { 0 } else { spans[at - 1].end }
+  })
+    and every j in 0..spans.size {
+      every i in 0..j {
+        spans[i].end <= spans[j].start and spans[i].high <= spans[j].low
+      }
+    }
+}
+
+// Whether a span has this centroid's ranks and its mean, and only that if it's exact or single.
+spec fn is_span_of(span: Span, items: [Centroid], at: Int) -> Bool {
+  require 0 <= at < items.size
+
+  span.start == weight_of(items[..at])
+    and span.end == span.start + items[at].weight
+    and span.mean == items[at].mean
+    and if items[at].is_exact or items[at].weight == 1 { span.low == span.high }
+}
+
+// Whether this is the curve of these centroids.
+pub spec fn Curve.follows(self, items: [Centroid]) -> Bool {
+  @spans.size == items.size and every at in 0..items.size { is_span_of(@spans[at], items, at) }
+}
+
+// Whether, for this much of the weight at each end, no centroid is spread out from its mean.
+pub spec fn Curve.has_sharp_tails(self, tail: Int) -> Bool {
+  every span in @spans {
+    if span.start < tail or @weight - span.end < tail { span.low == span.mean == span.high }
+  }
+}
+
+// A percentile that falls in an exact centroid is exactly its number.
+pub proof fn exact_value(curve: Curve, items: [Centroid], at: Int, percent: Percent) {
+  require curve.follows(items), 0 <= at < items.size, items[at].is_exact
+
+  // A percent has 12 places, so the weight below it is weight * units / 10^14.
+  require weight_of(items[..at]) * 100_000_000_000_000 < curve.weight * percent.units
+  require curve.weight * percent.units <= weight_of(items[..at + 1]) * 100_000_000_000_000
+
+  claim curve.percentile(percent) == items[at].mean
+
+  prove curve.span_at(curve.position_of(percent)) == at
+}
+
+// Asking for a higher percentile never gives a lower answer.
+pub proof fn values_rise(curve: Curve, lower: Percent, higher: Percent) {
+  require lower <= higher
+
+  claim curve.percentile(lower) <= curve.percentile(higher)
+
+  a = curve.position_of(lower)
+  b = curve.position_of(higher)
+  prove a <= b
+
+  // A later span is never lower than an earlier one, so that leaves two positions in one span.
+  if curve.span_at(a) == curve.span_at(b) {
+    span = curve.spans[curve.span_at(a)]
+    (near, far) = (span.progress_at(a), span.progress_at(b))
+    progress_rises(span, a, b)
+    shares_rise(near, far, steps)
+    interpolate_rises(span.low, span.high, share_of(near, steps), share_of(far, steps))
+  }
+}
+
+// The share below a value never falls as the value rises.
+pub proof fn ranks_rise(curve: Curve, lower: Threshold, higher: Threshold) {
+  require lower <= higher
+
+  claim curve.share_below(lower) <= curve.share_below(higher)
+
+  i = curve.spans.partition_point(each => each.high < lower)
+  j = curve.spans.partition_point(each => each.high < higher)
+  prove i <= j
+  if j < curve.spans.size {
+    (first, second) = (curve.spans[i], curve.spans[j])
+    (before, after) = (share_of(first.start, curve.weight), share_of(first.end, curve.weight))
+    shares_rise(first.start, first.end, curve.weight)
+    if i < j {
+      shares_rise(first.end, second.start, curve.weight)
+      shares_rise(second.start, second.end, curve.weight)
+      prove curve.share_below(lower) <= after
+      prove share_of(second.start, curve.weight) <= curve.share_below(higher)
+    } else if first.low < lower {
+      locate_rises(first.low, first.high, lower, higher)
+      (near, far) = (locate(first.low, first.high, lower), locate(first.low, first.high, higher))
+      interpolate_rises(before, after, near, far)
+    }
+  }
+}
+
+proof fn progress_rises(span: Span, a: i128, b: i128) {
+  require span.start * ticks <= a <= b <= span.end * ticks
+
+  claim span.progress_at(a) <= span.progress_at(b)
+
+  start = span.start * ticks
+  quotients_rise((a - start) * steps_per_tick, (b - start) * steps_per_tick, span.end - span.start)
+}
+
+proof fn quotients_rise(a: Int, b: Int, divisor: Int) {
+  require 0 <= a <= b, divisor >= 1
+
+  claim a / divisor <= b / divisor
+}
+
+proof fn shares_rise(a: Int, b: Int, whole: Int) {
+  require 0 <= a <= b <= whole, 1 <= whole <= Int.max_value()
+
+  claim share_of(a, whole) <= share_of(b, whole)
+}
