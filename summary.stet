@@ -1,7 +1,13 @@
 // Answers questions about a digest's numbers.
+//
+// An estimate is read from a curve through the centroids' means. Its bounds are the same question's
+// answers with every centroid's numbers all at its lowest, and all at its highest.
 
-import ./centroids { Centroid, in_order, weight_of }
+import ./centroids { Centroid, in_order, point, sorted_by_mean, weight_of }
 import ./curve { Curve, Percent, Threshold, curve_of, exact_value, ranks_rise, values_rise }
+
+// The true answer is from `lower` to `upper`, and may be either of them.
+pub data Bounds<T> { lower: T, upper: T }
 
 // A digest's numbers at one moment. It's never empty.
 pub type Summary {
@@ -9,6 +15,8 @@ pub type Summary {
   pub readonly min: F64,
   pub readonly max: F64,
   estimate: Curve,
+  at_lowest: Curve,
+  at_highest: Curve,
 }
   claim @weight == @estimate.weight and @min == @estimate.min and @max == @estimate.max
 
@@ -20,8 +28,18 @@ pub fn summarize(items: [Centroid]) -> Summary {
   claim result.follows(items)
 
   estimate = curve_of(items)
-  Summary { weight: estimate.weight, min: estimate.min, max: estimate.max, estimate }
+  Summary {
+    weight: estimate.weight,
+    min: estimate.min,
+    max: estimate.max,
+    estimate,
+    at_lowest: steps_of(items.map(item => point(item.low, item.weight))),
+    at_highest: steps_of(items.map(item => point(item.high, item.weight))),
+  }
 }
+
+// Ranges overlap, so their ends aren't in the order of the centroids' means.
+fn steps_of(points: [Centroid]) -> Curve { curve_of(sorted_by_mean(points)) }
 
 // Estimates the lowest number that has at least this percent of the weight at or below it.
 pub fn Summary.percentile(self, percent: Percent) -> F64 {
@@ -70,6 +88,37 @@ pub fn Summary.bottom_mean(self, percent: Percent) -> F64 {
   claim @min <= result <= @percentile(percent) <= @max
 
   @trimmed_mean(0, percent)
+}
+
+// Returns the bounds of the true `percentile`.
+pub fn Summary.percentile_bounds(self, percent: Percent) -> Bounds<F64> {
+  Bounds { lower: @at_lowest.percentile(percent), upper: @at_highest.percentile(percent) }
+}
+
+// Returns the bounds of the true `share_below`, apart from rounding.
+pub fn Summary.share_below_bounds(self, value: Threshold) -> Bounds<F64> {
+  Bounds { lower: @at_highest.share_below(value), upper: @at_lowest.share_below(value) }
+}
+
+// Returns the bounds of the true `trimmed_mean`, apart from rounding.
+pub fn Summary.trimmed_mean_bounds(self, from: Percent, to: Percent) -> Bounds<F64> {
+  require from <= to
+
+  // Each curve's sum rounds in its own way, which can swap the two answers, or leave the estimate
+  // just outside them. The bounds give way, since a digest with no ranges must keep its estimates.
+  (low, high) = (@at_lowest.trimmed_mean(from, to), @at_highest.trimmed_mean(from, to))
+  estimate = @trimmed_mean(from, to)
+  Bounds { lower: min(min(low, high), estimate), upper: max(max(low, high), estimate) }
+}
+
+// Returns the bounds of the true `top_mean`, apart from rounding.
+pub fn Summary.top_mean_bounds(self, percent: Percent) -> Bounds<F64> {
+  @trimmed_mean_bounds(100 - percent, 100)
+}
+
+// Returns the bounds of the true `bottom_mean`, apart from rounding.
+pub fn Summary.bottom_mean_bounds(self, percent: Percent) -> Bounds<F64> {
+  @trimmed_mean_bounds(0, percent)
 }
 
 // Whether this is a summary of these centroids.

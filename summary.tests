@@ -158,3 +158,26 @@ test "the narrowest range and the widest have a mean, at the ends of the floats"
   expect summary.bottom_mean(0.000000000001) == -size and summary.top_mean(0.000000000001) == size
   expect summary.mean() == 0.0 and summary.trimmed_mean(49.999999999999, 50.000000000001) == 0.0
 }
+
+// trimmed_mean_bounds makes room for the estimate, which would hide one that was far outside.
+test "for any floats, weights and ranges, only rounding parts a mean from its bounds" (
+  parts: [([Finite; 3], u64, u8)],
+  a: Percent,
+  b: Percent,
+) {
+  blurred = parts.map(((values, size, shift)) => {
+    [low, mean, high] = values.sorted() else never
+    weight = max(Int(size >> (2 + shift % 62)) / parts.size, 2)
+    Centroid { mean, weight, is_exact: false, low, high }
+  })
+
+  lowest = blurred.map(each => each.low).min() else return
+  highest = blurred.map(each => each.high).max() else return
+  summary = summarize([exact(lowest)] + sorted_by_mean(blurred) + [exact(highest)])
+
+  (from, to) = (min(a, b), max(a, b))
+  (low, high) =
+    (summary.at_lowest.trimmed_mean(from, to), summary.at_highest.trimmed_mean(from, to))
+  allowed = max(lowest.abs(), highest.abs()) * 1e-15 + 1e-320
+  expect low - allowed <= summary.trimmed_mean(from, to) <= high + allowed
+}

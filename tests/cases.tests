@@ -3,7 +3,7 @@
 import bytes
 import codec
 import json
-import tdigest { Compression, Digest }
+import tdigest { Bounds, Compression, Digest }
 import ./helpers { Trip, sent, summary_of }
 
 fn digest_of(values: [F64], compression: Compression = 100) -> Digest {
@@ -16,6 +16,8 @@ fn digest_of(values: [F64], compression: Compression = 100) -> Digest {
 fn ranges_of(digest: Digest) -> List<(F64, F64, F64, Int)> {
   digest.centroids().map(each => (each.low, each.mean, each.high, each.weight))
 }
+
+fn between<T: Copy>(lower: T, upper: T) -> Bounds<T> { Bounds { lower, upper } }
 
 // Its two middle numbers merge.
 fn close_pair() -> Digest { digest_of([0.0, 49.0, 51.0, 100.0], 1) }
@@ -70,6 +72,7 @@ test "a blurred centroid that was saved with no range reaches across its own dig
 test "a digest that was saved with no ranges gives the estimates that it gave then" {
   summary = summary_of(saved_without_ranges())
   expect summary.percentile(40) == 2.6 and summary.percentile(50) == 3.5
+  expect summary.percentile_bounds(50) == between(1.0, 5.0)
 }
 
 // Reads close_pair's JSON, with other members in place of its middle centroid's.
@@ -109,4 +112,63 @@ test "a range that can't be true is refused" {
   ] {
     expect edited(members) is none
   }
+}
+
+test "while nothing has merged, both bounds are the true answer" {
+  summary = summary_of(digest_of([1.0, 2.0, 3.0, 4.0]))
+  expect summary.percentile_bounds(50) == between(2.0, 2.0)
+  expect summary.share_below_bounds(3.0) == between(0.5, 0.5)
+  expect summary.top_mean_bounds(50) == between(3.5, 3.5)
+}
+
+test "bounds come from the ends of a centroid's range" {
+  summary = summary_of(sent(close_pair(), each(Trip.all)))
+  expect summary.percentile_bounds(75) == between(49.0, 51.0)
+  expect summary.share_below_bounds(40.0) == between(0.25, 0.25)
+  expect summary.share_below_bounds(49.0) == between(0.25, 0.25)
+  expect summary.share_below_bounds(51.0) == between(0.25, 0.75)
+  expect summary.top_mean_bounds(50) == between(74.5, 75.5)
+  expect summary.bottom_mean_bounds(50) == between(24.5, 25.5)
+}
+
+test "bounds have the same edges as estimates" {
+  summary = summary_of(overlapping())
+  expect summary.percentile_bounds(0) == between(0.0, 0.0)
+  expect summary.percentile_bounds(100) == between(100.0, 100.0)
+  expect summary.bottom_mean_bounds(0) == between(0.0, 0.0)
+  expect summary.top_mean_bounds(0) == between(100.0, 100.0)
+  expect summary.trimmed_mean_bounds(40, 40) == summary.percentile_bounds(40)
+  expect summary.share_below_bounds(each(-F64.infinity(), 0.0)) == between(0.0, 0.0)
+  expect summary.share_below_bounds(F64.infinity()) == between(1.0, 1.0)
+}
+
+test "a percentile in an exact centroid is still in doubt if a range overlaps it" {
+  summary = summary_of(overlapping())
+  expect summary.percentile(40) == 20.0 and summary.percentile_bounds(40) == between(10.0, 20.0)
+  expect summary.percentile_bounds(80) == between(20.0, 90.0)
+  expect summary.trimmed_mean_bounds(40, 80) == between(15.0, 90.0)
+}
+
+// With every number at its highest, this mean rounds to less than it does with each at its lowest.
+test "rounding doesn't swap a mean's bounds, or leave its estimate outside them" {
+  digest = json.decode<Digest>(
+    `{"compression":100,"centroids":[{"mean":1,"weight":30000000000000000,"is_exact":true},`
+      + `{"mean":2,"weight":11,"is_exact":false},`
+      + `{"mean":9,"weight":70000000000000000,"is_exact":true},`
+      + `{"mean":10,"weight":60000000000000000,"is_exact":true}]}`
+  )
+  summary = summary_of(digest)
+  expect summary.top_mean(63) == 9.595238095238097
+  expect summary.top_mean_bounds(63) == between(9.595238095238095, 9.595238095238097)
+}
+
+test "400 workers' digests bound the 99th percentile closely" {
+  var all = Digest.new()
+  for run in List.filled_by(400_000, i => F64(1 + 7919 * i % 400_000)).chunks(1000) {
+    all.merge(sent(digest_of(run), :by_bytes))
+  }
+
+  summary = summary_of(all)
+  expect summary.percentile_bounds(99) == between(395_906.0, 396_064.0)
+  expect summary.percentile_bounds(99.99) == between(399_960.0, 399_960.0)
 }

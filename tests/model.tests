@@ -2,7 +2,7 @@
 
 import json
 import random
-import tdigest { Compression, Digest, Finite, Percent, to_percent }
+import tdigest { Bounds, Compression, Digest, Finite, Percent, to_percent }
 import ./helpers { Trip, sent, summary_of }
 
 data Sample { value: F64, weight: Int }
@@ -81,12 +81,8 @@ test "with too high a compression to merge, the mean is exact, however heavy the
 type Coarse = Int where 1 <= it <= 8
 type Step = add(Finite, u32) | merge(List<(Finite, u8)>) | send(Bool)
 
-test "the rules hold for any floats, through adds, merges and trips through JSON or bytes" (
-  compression: Coarse,
-  steps: [Step],
-  percents: [Percent],
-  thresholds: [Finite],
-) {
+// Returns a digest and a model that have been through the same steps.
+fn after(steps: [Step], compression: Coarse) -> (Digest, Model) {
   var digest = Digest.new(compression), samples = List<Sample>()
   for step in steps {
     match step {
@@ -107,7 +103,16 @@ test "the rules hold for any floats, through adds, merges and trips through JSON
     }
   }
 
-  model = model_of(samples)
+  (digest, model_of(samples))
+}
+
+test "the rules hold for any floats, through adds, merges and trips through JSON or bytes" (
+  compression: Coarse,
+  steps: [Step],
+  percents: [Percent],
+  thresholds: [Finite],
+) {
+  (digest, model) = after(steps, compression)
   expect digest.centroids().sum(each => each.weight) == model.weight
   if model.weight == 0 { return }
   summary = summary_of(digest)
@@ -218,6 +223,85 @@ test "each centroid's range is exactly that of the numbers in it" (
       expect groups[at].numbers.min() == centroid.low and groups[at].numbers.max() == centroid.high
     }
   }
+}
+
+fn is_within<T: Ordered>(answer: T, bounds: Bounds<T>) -> Bool {
+  bounds.lower <= answer <= bounds.upper
+}
+
+// Checks that bounds are the answers at each end of the ranges, and hold the truth and the
+// estimate.
+fn check_bounds(digest: Digest, model: Model, percents: [Percent], values: [F64]) {
+  if model.weight == 0 { return }
+  summary = summary_of(digest)
+  found = digest.centroids()
+  lows = model_of(found.map(each => Sample { value: each.low, weight: each.weight }))
+  highs = model_of(found.map(each => Sample { value: each.high, weight: each.weight }))
+
+  ordered = (percents + [0, 50, 100]).sorted()
+  for percent in ordered {
+    bounds = summary.percentile_bounds(percent)
+    expect bounds == Bounds { lower: lows.percentile(percent), upper: highs.percentile(percent) }
+    expect is_within(model.percentile(percent), bounds)
+    expect is_within(summary.percentile(percent), bounds)
+  }
+
+  for value in values + found.flat_map(each => [each.low, each.mean, each.high]) {
+    bounds = summary.share_below_bounds(value)
+    expect bounds == Bounds { lower: highs.share_below(value), upper: lows.share_below(value) }
+    expect is_within(model.share_below(value), bounds)
+    expect is_within(summary.share_below(value), bounds)
+  }
+
+  allowed = max(summary.min.abs(), summary.max.abs()) * 1e-11 + 1e-300
+  for at, to in ordered {
+    from = ordered[at / 2]
+    bounds = summary.trimmed_mean_bounds(from, to)
+    expect summary.min <= bounds.lower and bounds.upper <= summary.max
+    expect is_within(summary.trimmed_mean(from, to), bounds)
+
+    // The model's ranks are floats, so it can't judge a tiny range, and its sum may overflow.
+    if to - from >= 0.1 {
+      [low, truth, high] = [lows, model, highs].map(
+        each => each.trimmed_mean(from, to).clamp(summary.min, summary.max)
+      ) else never
+      expect bounds.lower.is_near(low, allowed) and bounds.upper.is_near(high, allowed)
+      expect bounds.lower - allowed <= truth <= bounds.upper + allowed
+    }
+  }
+}
+
+test "bounds hold for any floats, through adds, merges and trips through JSON or bytes" (
+  compression: Coarse,
+  steps: [Step],
+  percents: [Percent],
+  thresholds: [Finite],
+) {
+  (digest, model) = after(steps, compression)
+  check_bounds(digest, model, percents, thresholds + [-F64.infinity(), F64.infinity()])
+}
+
+// Returns a digest as it's read from a version that didn't write ranges.
+fn without_ranges(digest: Digest) -> Digest {
+  json.decode<Digest>(json.encode(digest).replace(`"low"`, `"x"`).replace(`"high"`, `"y"`))
+}
+
+test "bounds hold through ties and overlaps, at any weight, and if some senders have no ranges" (
+  compression: Coarse,
+  batches: [(List<(Few, Light)>, Trip, Bool)],
+  percents: [Percent],
+) {
+  unit = each(1, Int.max_value() / (1 + batches.sum(((batch, _, _)) => 3 * batch.size)))
+  var digest = Digest.new(compression), received = List<Sample>()
+  for at, (batch, trip, has_ranges) in batches {
+    samples = batch.map(((value, weight)) => Sample { value: F64(value), weight: unit * weight })
+    worker = digest_of(samples, compression + at % 3)
+    digest = sent(digest, trip)
+    digest.merge(if has_ranges { worker } else { without_ranges(worker) })
+    received.extend(samples)
+  }
+
+  check_bounds(digest, model_of(received), percents, List.filled_by(29, i => F64(i - 14) / 2.0))
 }
 
 type Shape = uniform | long_tail | two_peaks | rising | falling | closing_in | weighted
