@@ -122,6 +122,12 @@ pub fn Curve.share_below(self, value: Threshold) -> F64 {
   interpolate(before, after, locate(span.low, span.high, value))
 }
 
+// Returns the weight of the spans that are wholly at or below a value.
+pub fn Curve.weight_up_to(self, value: Threshold) -> Int {
+  span = @spans.get(@spans.partition_point(each => each.high <= value)) else return @weight
+  span.start
+}
+
 // Returns the mean of the weight between two percentiles, or that percentile if they're equal.
 pub fn Curve.trimmed_mean(self, from: Percent, to: Percent) -> F64 {
   require from <= to
@@ -153,6 +159,11 @@ pub fn Curve.trimmed_mean(self, from: Percent, to: Percent) -> F64 {
   scaled = sum.value()
   if scaled.is_nan() { panic("a sum of finite terms isn't NaN") }
   (scaled / total).clamp(@percentile(from), @percentile(to))  // Rounding can overshoot.
+}
+
+// Whether a part is at least this percent of the whole. Nothing is rounded.
+pub fn reaches(part: Int, whole: Int, percent: Percent) -> Bool {
+  in_ticks(part) >= i128(whole) * percent.units
 }
 
 fn share_of(part: Int, whole: Int) -> F64 {

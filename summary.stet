@@ -4,10 +4,15 @@
 // answers with every centroid's numbers all at its lowest, and all at its highest.
 
 import ./centroids { Centroid, in_order, point, sorted_by_mean, weight_of }
-import ./curve { Curve, Percent, Threshold, curve_of, exact_value, ranks_rise, values_rise }
+import ./curve {
+  Curve, Percent, Threshold, curve_of, exact_value, ranks_rise, reaches, values_rise,
+}
 
 // The true answer is from `lower` to `upper`, and may be either of them.
 pub data Bounds<T> { lower: T, upper: T }
+
+// What's certain about a target.
+pub type Verdict = met | missed | unknown
 
 // A digest's numbers at one moment. It's never empty.
 pub type Summary {
@@ -119,6 +124,18 @@ pub fn Summary.top_mean_bounds(self, percent: Percent) -> Bounds<F64> {
 // Returns the bounds of the true `bottom_mean`, apart from rounding.
 pub fn Summary.bottom_mean_bounds(self, percent: Percent) -> Bounds<F64> {
   @trimmed_mean_bounds(0, percent)
+}
+
+// Returns the bounds of the weight that's at or below a value.
+pub fn Summary.count_bounds(self, value: Threshold) -> Bounds<Int> {
+  Bounds { lower: @at_highest.weight_up_to(value), upper: @at_lowest.weight_up_to(value) }
+}
+
+// Judges the target "at least this percent of the weight is at or below this value".
+pub fn Summary.judge(self, percent: Percent, value: Threshold) -> Verdict {
+  count = @count_bounds(value)
+  if reaches(count.lower, @weight, percent) { return :met }
+  if reaches(count.upper, @weight, percent) { :unknown } else { :missed }
 }
 
 // Whether this is a summary of these centroids.

@@ -28,6 +28,7 @@ pub type Percent = curve.Percent
 pub type Threshold = curve.Threshold
 pub type Summary = summary.Summary
 pub type Bounds<T> = summary.Bounds<T>
+pub type Verdict = summary.Verdict
 
 // A fold visits every centroid, so it waits for at least as many numbers, and at least this many.
 const smallest_batch = 2048

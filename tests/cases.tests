@@ -119,6 +119,36 @@ test "while nothing has merged, both bounds are the true answer" {
   expect summary.percentile_bounds(50) == between(2.0, 2.0)
   expect summary.share_below_bounds(3.0) == between(0.5, 0.5)
   expect summary.top_mean_bounds(50) == between(3.5, 3.5)
+  expect summary.count_bounds(3.0) == between(3, 3)
+  expect summary.judge(75, 3.0) == :met and summary.judge(75.000000000001, 3.0) == :missed
+}
+
+test "a count or a target may be at an infinite value" {
+  summary = summary_of(digest_of([1.0, 2.0, 3.0, 4.0]))
+  infinity = F64.infinity()
+  expect summary.count_bounds(-infinity) == between(0, 0)
+  expect summary.count_bounds(infinity) == between(4, 4)
+  expect summary.judge(0, -infinity) == :met and summary.judge(1, -infinity) == :missed
+  expect summary.judge(100, infinity) == :met
+}
+
+test "a count or a target is only in doubt inside a centroid's range" {
+  summary = summary_of(sent(close_pair(), each(Trip.all)))
+  values = [48.0, 49.0, 50.0, 51.0]
+  expect values.map(value => summary.count_bounds(value))
+    == [between(1, 1), between(1, 3), between(1, 3), between(3, 3)]
+  expect values.map(value => summary.judge(75, value)) == [:missed, :unknown, :unknown, :met]
+}
+
+test "counts and targets are exact at the greatest weight" {
+  half = 4_611_686_018_427_387_904
+  (first, second) = each((half, half - 1), (half - 1, half))
+  var digest = Digest.new()
+  digest.add(1.0, first)
+  digest.add(2.0, second)
+  summary = summary_of(digest)
+  expect summary.count_bounds(1.0) == between(first, first)
+  expect summary.judge(50, 1.0) == if first == half { :met } else { :missed }
 }
 
 test "bounds come from the ends of a centroid's range" {
@@ -163,12 +193,15 @@ test "rounding doesn't swap a mean's bounds, or leave its estimate outside them"
 }
 
 test "400 workers' digests bound the 99th percentile closely" {
+  trip = each(Trip.by_json, Trip.by_bytes)
   var all = Digest.new()
   for run in List.filled_by(400_000, i => F64(1 + 7919 * i % 400_000)).chunks(1000) {
-    all.merge(sent(digest_of(run), :by_bytes))
+    all.merge(sent(digest_of(run), trip))
   }
 
   summary = summary_of(all)
   expect summary.percentile_bounds(99) == between(395_906.0, 396_064.0)
   expect summary.percentile_bounds(99.99) == between(399_960.0, 399_960.0)
+  expect [395_905.0, 396_000.0, 396_064.0].map(value => summary.judge(99, value))
+    == [:missed, :unknown, :met]
 }

@@ -29,6 +29,14 @@ fn Model.share_below(self, value: F64) -> F64 {
   F64(@samples.sum(each => if each.value < value { each.weight } else { 0 })) / F64(@weight)
 }
 
+fn Model.count(self, value: F64) -> Int {
+  @samples.sum(each => if each.value <= value { each.weight } else { 0 })
+}
+
+fn Model.meets(self, percent: Percent, value: F64) -> Bool {
+  percent == 0 or @percentile(percent) <= value
+}
+
 fn Model.trimmed_mean(self, from: Percent, to: Percent) -> F64 {
   (start, end) = (F64(from) / 100.0 * F64(@weight), F64(to) / 100.0 * F64(@weight))
   var seen = 0.0, mean = 0.0
@@ -251,6 +259,16 @@ fn check_bounds(digest: Digest, model: Model, percents: [Percent], values: [F64]
     expect bounds == Bounds { lower: highs.share_below(value), upper: lows.share_below(value) }
     expect is_within(model.share_below(value), bounds)
     expect is_within(summary.share_below(value), bounds)
+
+    counts = summary.count_bounds(value)
+    expect counts == Bounds { lower: highs.count(value), upper: lows.count(value) }
+    expect is_within(model.count(value), counts)
+    for percent in ordered {
+      verdict = summary.judge(percent, value)
+      expect (verdict == :met) == highs.meets(percent, value)
+      expect (verdict == :missed) == not lows.meets(percent, value)
+      expect verdict != if model.meets(percent, value) { :missed } else { :met }
+    }
   }
 
   allowed = max(summary.min.abs(), summary.max.abs()) * 1e-11 + 1e-300
