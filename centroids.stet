@@ -64,6 +64,8 @@ pub fn compress(items: [Centroid], total: Int, compression: Compression) -> List
 
   claim if keeps_detail(items, compression) { keeps_detail(result, compression) }
 
+  claim if is_inside_ends(items) { is_inside_ends(result) }
+
   claim stands_for(result, items, compression)
   claim is_compact(result, compression)
   claim if is_compact(items, compression) { identical(result, items) }
@@ -77,6 +79,7 @@ pub fn compress(items: [Centroid], total: Int, compression: Compression) -> List
     invariant weight_of(out) == weight_of(items[..done])
     invariant in_order(out) and out[out.size - 1].mean <= items[done - 1].mean
     invariant identical(out[0], items[0])
+    invariant if is_inside_ends(items) { is_inside(out, items[0].mean, items[items.size - 1].mean) }
     invariant if done == items.size { identical(out[out.size - 1], items[done - 1]) }
     invariant every at in 0..out.size {
       fits_at(out, at, total, compression) or has_at_rank(items, out[at], weight_of(out[..at]))
@@ -293,9 +296,18 @@ pub spec fn has_at_rank(items: [Centroid], centroid: Centroid, rank: Int) -> Boo
   }
 }
 
-// Whether these are the lowest and the highest mean in the list.
+pub spec fn is_inside(items: [Centroid], low: F64, high: F64) -> Bool {
+  every item in items { low <= item.low and item.high <= high }
+}
+
+// Whether no centroid reaches past the first one's mean, or the last one's.
+pub spec fn is_inside_ends(items: [Centroid]) -> Bool {
+  items.size == 0 or is_inside(items, items[0].mean, items[items.size - 1].mean)
+}
+
+// Whether these are the lowest and the highest mean in the list, and no centroid reaches past them.
 pub spec fn has_range(items: [Centroid], low: F64, high: F64) -> Bool {
-  (every item in items { low <= item.mean <= high })
+  is_inside(items, low, high)
     and (any item in items { item.mean == low })
     and any item in items { item.mean == high }
 }
@@ -305,7 +317,10 @@ pub proof fn ends_are_range(ordered: [Centroid], items: [Centroid], low: F64, hi
   require in_order(ordered), is_permutation(ordered, items)
 
   claim if has_range(items, low, high) {
-    ordered.size > 0 and ordered[0].mean == low and ordered[ordered.size - 1].mean == high
+    ordered.size > 0
+      and ordered[0].mean == low
+      and ordered[ordered.size - 1].mean == high
+      and is_inside_ends(ordered)
   }
 }
 

@@ -1,6 +1,6 @@
 // Centroids as they're written and read. Earlier versions wrote them without their ranges.
 
-import ./centroids { Centroid, Weight }
+import ./centroids { Centroid, Weight, is_inside_ends }
 import ./floats { Finite }
 
 pub data SavedCentroid {
@@ -18,16 +18,39 @@ pub fn to_saved(item: Centroid) -> SavedCentroid {
 
 // Returns a digest's centroids with their ranges, or none if one of those is impossible.
 pub fn restored(saved: [SavedCentroid]) -> List<Centroid>? {
+  claim (result is not none)
+    == every item in saved { is_possible(item, saved[0].mean, saved[saved.size - 1].mean) }
+  claim if result is some(items) {
+    items.size == saved.size and is_inside_ends(items) and every at in 0..saved.size {
+      is_read_as(saved[at], items[at], saved[0].mean, saved[saved.size - 1].mean)
+    }
+  }
+
   if saved.is_empty() { return [] }
 
   // The ends are never merged, so they're the digest's minimum and maximum.
   (lowest, highest) = (saved[0].mean, saved[saved.size - 1].mean)
   var out = List<Centroid>()
-  for item in saved { out.push(try with_range(item, lowest, highest)) }
+  for at, item in saved {
+    invariant out.size == at
+    invariant every i in 0..at {
+      is_possible(saved[i], lowest, highest) and is_read_as(saved[i], out[i], lowest, highest)
+    }
+
+    invariant every centroid in out { lowest <= centroid.low and centroid.high <= highest }
+
+    out.push(try with_range(item, lowest, highest))
+  }
+
   out
 }
 
 fn with_range(saved: SavedCentroid, lowest: Finite, highest: Finite) -> Centroid? {
+  claim (result is not none) == is_possible(saved, lowest, highest)
+  claim if result is some(item) {
+    is_read_as(saved, item, lowest, highest) and lowest <= item.low and item.high <= highest
+  }
+
   SavedCentroid { mean, weight, is_exact, .. } = saved
   is_point = is_exact or weight == 1
   (low, high) = match (saved.low, saved.high) {
@@ -38,4 +61,30 @@ fn with_range(saved: SavedCentroid, lowest: Finite, highest: Finite) -> Centroid
 
   if not (lowest <= low <= mean <= high <= highest) or (is_point and low != high) { return none }
   Centroid { mean, weight, is_exact, low, high }
+}
+
+// Whether a digest with this minimum and maximum could have this centroid.
+pub spec fn is_possible(saved: SavedCentroid, lowest: F64, highest: F64) -> Bool {
+  if saved.low is some(low) and saved.high is some(high) {
+    lowest <= low <= saved.mean <= high <= highest
+      and if saved.is_exact or saved.weight == 1 { low == high }
+  } else {
+    saved.low is none and saved.high is none and lowest <= saved.mean <= highest
+  }
+}
+
+// Whether a centroid is just what was saved, with the widest range that it could have if none was.
+pub spec fn is_read_as(saved: SavedCentroid, item: Centroid, lowest: F64, highest: F64) -> Bool {
+  is_blurred = not saved.is_exact and saved.weight > 1
+  identical(item.mean, saved.mean)
+    and item.weight == saved.weight
+    and item.is_exact == saved.is_exact
+    and identical(F64(item.low), saved.low else if is_blurred { lowest } else { saved.mean })
+    and identical(F64(item.high), saved.high else if is_blurred { highest } else { saved.mean })
+}
+
+pub proof fn restores_saved(items: [Centroid], saved: [SavedCentroid]) {
+  require is_inside_ends(items), identical(saved, items.map(to_saved))
+
+  claim restored(saved) is some(back) and identical(back, items)
 }

@@ -44,7 +44,11 @@ pub fn summarize(items: [Centroid]) -> Summary {
 }
 
 // Ranges overlap, so their ends aren't in the order of the centroids' means.
-fn steps_of(points: [Centroid]) -> Curve { curve_of(sorted_by_mean(points)) }
+fn steps_of(points: [Centroid]) -> Curve {
+  proved require points.size >= 1 and weight_of(points) <= Int.max_value()
+
+  curve_of(sorted_by_mean(points))
+}
 
 // Estimates the lowest number that has at least this percent of the weight at or below it.
 pub fn Summary.percentile(self, percent: Percent) -> F64 {

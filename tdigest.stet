@@ -8,12 +8,13 @@ must only panic explicitly
 import bytes { Bytes }
 import json { Json }
 import ./centroids {
-  checked_weight, compress, ends_are_range, has_range, in_order, interleave, is_compact,
-  keeps_detail, merged_within_limit, sorted_by_mean, order_is_ignored, point, stands_for, weight_of,
+  checked_weight, compress, ends_are_range, has_range, in_order, interleave, is_compact, is_inside,
+  is_inside_ends, keeps_detail, merged_within_limit, sorted_by_mean, order_is_ignored, point,
+  stands_for, weight_of,
 }
 import ./curve
 import ./floats
-import ./saving { restored, to_saved }
+import ./saving { restored, restores_saved, to_saved }
 import ./size { compact_is_short }
 import ./summary { summarize }
 
@@ -136,6 +137,7 @@ pub fn Digest.merge(edit self, other: Digest) fails Problem {
   prove keeps_detail(other.folded, @compression)
   @folded = interleave(@folded, other.folded)
   @buffer.extend(other.buffer)
+  prove is_inside(@folded, @lowest, @highest) and is_inside(@buffer, @lowest, @highest)
   prove has_range(@folded + @buffer, @lowest, @highest)
   proof order_is_ignored(@folded + @buffer, (old self).held() + other.held(), @compression)
   @fold()
@@ -185,7 +187,7 @@ pub fn Digest.max(self) -> F64? {
 pub fn Digest.centroids(self) -> List<Centroid> {
   claim weight_of(result) == @weight and in_order(result) and keeps_detail(result, @compression)
   claim stands_for(result, @held(), @compression) and is_compact(result, @compression)
-  claim merged_within_limit(result, @held(), @compression)
+  claim merged_within_limit(result, @held(), @compression) and is_inside_ends(result)
   claim result.is_empty() == (@weight == 0)
   claim if @weight > 0 {
     result[0].mean == @lowest and result[result.size - 1].mean == @highest
@@ -260,6 +262,8 @@ pub proof fn reads_back(digest: Digest) {
     and back.max() == digest.max()
     and identical(back.centroids(), digest.centroids())
     and back.is_small()
+
+  restores_saved(digest.centroids(), digest.stand_in().centroids)
 }
 
 // Converts a float to a Percent, rounded to 12 places. Returns none if that isn't from 0 to 100.
