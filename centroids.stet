@@ -1,6 +1,7 @@
 // Centroids, and the rule for when neighbors may merge.
 
 import ./floats { Finite, blend, order_key }
+import ./ranges { encloses, encloses_at }
 
 pub type Weight = Int where it >= 1
 
@@ -67,6 +68,7 @@ pub fn compress(items: [Centroid], total: Int, compression: Compression) -> List
   claim if is_inside_ends(items) { is_inside_ends(result) }
 
   claim stands_for(result, items, compression)
+  claim encloses(result, items)
   claim is_compact(result, compression)
   claim if is_compact(items, compression) { identical(result, items) }
 
@@ -101,6 +103,10 @@ pub fn compress(items: [Centroid], total: Int, compression: Compression) -> List
         weight_from(out, value) + weight_from(items[done..], value),
         weight_from(items, value),
       )
+    }
+
+    invariant every value: F64 {
+      every or_at: Bool { encloses_at(out, items[..done], value, or_at) }
     }
 
     last = out.size - 1

@@ -14,6 +14,7 @@ import ./centroids {
 }
 import ./curve
 import ./floats
+import ./ranges { encloses, enclosures_chain, reordering_encloses }
 import ./saving { restored, restores_saved, to_saved }
 import ./size { compact_is_short }
 import ./summary { summarize }
@@ -93,6 +94,7 @@ pub fn Digest.add(edit self, value: F64, weight: Int = 1) fails Problem {
       and @min() == min((old self).min() else value, value)
       and @max() == max((old self).max() else value, value)
       and stands_for(@held(), (old self).held() + [point(value, weight)], @compression)
+      and encloses(@held(), (old self).held() + [point(value, weight)])
   }
 
   claim if succeeds and weight > 0 {
@@ -124,6 +126,7 @@ pub fn Digest.merge(edit self, other: Digest) fails Problem {
       and other.max() is some(high)
       and @max() == max((old self).max() else high, high)
       and stands_for(@held(), (old self).held() + other.held(), @compression)
+      and encloses(@held(), (old self).held() + other.held())
       and @is_small()
   }
 
@@ -140,13 +143,17 @@ pub fn Digest.merge(edit self, other: Digest) fails Problem {
   prove is_inside(@folded, @lowest, @highest) and is_inside(@buffer, @lowest, @highest)
   prove has_range(@folded + @buffer, @lowest, @highest)
   proof order_is_ignored(@folded + @buffer, (old self).held() + other.held(), @compression)
+  proof reordering_encloses(@folded + @buffer, (old self).held() + other.held())
+  spec unfolded = @folded + @buffer
   @fold()
+  proof enclosures_chain(@held(), unfolded, (old self).held() + other.held())
 }
 
 fn Digest.fold(edit self) {
   claim identical(self, Digest { ..old self, folded: @folded, buffer: @buffer })
   claim stands_for(@held(), (old self).held(), @compression) and @is_small()
   claim merged_within_limit(@centroids(), (old self).held(), @compression)
+  claim encloses(@held(), (old self).held())
 
   @folded = @centroids()
   @buffer.clear()
@@ -188,6 +195,7 @@ pub fn Digest.centroids(self) -> List<Centroid> {
   claim weight_of(result) == @weight and in_order(result) and keeps_detail(result, @compression)
   claim stands_for(result, @held(), @compression) and is_compact(result, @compression)
   claim merged_within_limit(result, @held(), @compression) and is_inside_ends(result)
+  claim encloses(result, @held())
   claim result.is_empty() == (@weight == 0)
   claim if @weight > 0 {
     result[0].mean == @lowest and result[result.size - 1].mean == @highest
@@ -196,6 +204,7 @@ pub fn Digest.centroids(self) -> List<Centroid> {
   items = interleave(@folded, sorted_by_mean(@buffer))
   prove is_permutation(items, @folded + @buffer)
   proof ends_are_range(items, @folded + @buffer, @lowest, @highest)
+  proof reordering_encloses(items, @held())
   compress(items, @weight, @compression)
 }
 
@@ -261,6 +270,7 @@ pub proof fn reads_back(digest: Digest) {
     and back.min() == digest.min()
     and back.max() == digest.max()
     and identical(back.centroids(), digest.centroids())
+    and encloses(back.held(), digest.held())
     and back.is_small()
 
   restores_saved(digest.centroids(), digest.stand_in().centroids)
