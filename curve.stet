@@ -8,6 +8,7 @@
 import math { ExactSum }
 import ./centroids { Centroid, in_order, weight_of }
 import ./floats { Finite, blend, interpolate, interpolate_rises, locate, locate_rises }
+import ./ranges { is_under, possibly_under, surely_under }
 
 // It's a decimal so that 99.9% of 1,000 is exactly 999, and never a rounding error past it.
 pub type PercentDigits = Decimal(12)
@@ -45,12 +46,19 @@ pub fn curve_of(items: [Centroid]) -> Curve {
 
   claim result.weight == weight_of(items)
   claim result.min == items[0].mean and result.max == items[items.size - 1].mean
-  claim result.follows(items)
+  claim result.follows(items) and result.stays_in_ranges(items)
 
   var spans = List<Span>(), start = 0, floor = items[0].mean
   for at, item in items {
     invariant spans.size == at and start == weight_of(items[..at]) and is_curve(spans)
     invariant every i in 0..at { is_span_of(spans[i], items, i) }
+    invariant every value: F64 {
+      every or_at: Bool {
+        surely_under(items[..at], value, or_at) <= wholly_under(spans, value, or_at)
+          and partly_under(spans, value, or_at) <= possibly_under(items[..at], value, or_at)
+      }
+    }
+
     invariant every span in spans { span.end <= start and span.high <= floor }
     invariant if at == 0 {
       floor == items[0].mean
@@ -273,6 +281,178 @@ pub spec fn Curve.has_sharp_tails(self, tail: Int) -> Bool {
   every span in @spans {
     if span.start < tail or @weight - span.end < tail { span.low == span.mean == span.high }
   }
+}
+
+// The weight of the spans whose values are all under this one.
+spec fn wholly_under(spans: [Span], value: F64, or_at: Bool) -> Int {
+  spans.sum(span => if is_under(span.high, value, or_at) { span.end - span.start } else { 0 })
+}
+
+// The weight of the spans that have any value under this one.
+spec fn partly_under(spans: [Span], value: F64, or_at: Bool) -> Int {
+  spans.sum(span => if is_under(span.low, value, or_at) { span.end - span.start } else { 0 })
+}
+
+// Whether the curve's weight under a value is from `least` to `most`, however its spans are cut.
+pub spec fn Curve.has_under(self, value: F64, or_at: Bool, least: Int, most: Int) -> Bool {
+  least <= wholly_under(@spans, value, or_at) and partly_under(@spans, value, or_at) <= most
+}
+
+// Whether the curve puts no weight where these centroids' ranges say that it can't be.
+pub spec fn Curve.stays_in_ranges(self, items: [Centroid]) -> Bool {
+  every value: F64 {
+    every or_at: Bool {
+      @has_under(
+        value,
+        or_at,
+        surely_under(items, value, or_at),
+        possibly_under(items, value, or_at),
+      )
+    }
+  }
+}
+
+// Whether this is the curve of these centroids with all their numbers at their lowest.
+pub spec fn Curve.is_at_lowest(self, items: [Centroid]) -> Bool {
+  every value: F64 {
+    every or_at: Bool {
+      @has_under(
+        value,
+        or_at,
+        possibly_under(items, value, or_at),
+        possibly_under(items, value, or_at),
+      )
+    }
+  }
+}
+
+// The same, with all their numbers at their highest.
+pub spec fn Curve.is_at_highest(self, items: [Centroid]) -> Bool {
+  every value: F64 {
+    every or_at: Bool {
+      @has_under(value, or_at, surely_under(items, value, or_at), surely_under(items, value, or_at))
+    }
+  }
+}
+
+// Whether none of this curve's weight is above the same rank of another.
+pub spec fn Curve.is_at_most(self, other: Curve) -> Bool {
+  @weight == other.weight and every value: F64 {
+    every or_at: Bool {
+      partly_under(other.spans, value, or_at) <= wholly_under(@spans, value, or_at)
+    }
+  }
+}
+
+pub proof fn ends_surround(low: Curve, middle: Curve, high: Curve, items: [Centroid]) {
+  require low.is_at_lowest(items), middle.stays_in_ranges(items), high.is_at_highest(items)
+  require low.weight == middle.weight == high.weight
+
+  claim low.is_at_most(middle) and middle.is_at_most(high)
+}
+
+// A lower curve has lower percentiles.
+pub proof fn lower_values(low: Curve, high: Curve, percent: Percent) {
+  require low.is_at_most(high)
+
+  claim low.percentile(percent) <= high.percentile(percent)
+
+  value = high.percentile(percent)
+  (i, j) = (low.span_at(low.position_of(percent)), high.span_at(high.position_of(percent)))
+  split_at(high, j + 1, value, true)
+  split_at(low, i, value, true)
+  prove low.spans[i].start < high.spans[j].end
+}
+
+// A lower curve has more weight under each value.
+pub proof fn higher_ranks(low: Curve, high: Curve, value: Threshold) {
+  require low.is_at_most(high)
+
+  claim high.share_below(value) <= low.share_below(value)
+  claim high.weight_up_to(value) <= low.weight_up_to(value)
+
+  counts_spans(low, value)
+  counts_spans(high, value)
+  shares_spans(low, value)
+  shares_spans(high, value)
+  shares_rise(
+    partly_under(high.spans, value, false),
+    wholly_under(low.spans, value, false),
+    low.weight,
+  )
+}
+
+proof fn counts_spans(curve: Curve, value: Threshold) {
+  claim wholly_under(curve.spans, value, true) <= curve.weight_up_to(value)
+  claim curve.weight_up_to(value) <= partly_under(curve.spans, value, true)
+
+  split_at(curve, curve.spans.partition_point(each => each.high <= value), value, true)
+}
+
+proof fn shares_spans(curve: Curve, value: Threshold) {
+  spec least = wholly_under(curve.spans, value, false)
+  spec most = partly_under(curve.spans, value, false)
+
+  claim 0 <= least <= most <= curve.weight
+  claim share_of(least, curve.weight) <= curve.share_below(value) <= share_of(most, curve.weight)
+
+  at = curve.spans.partition_point(each => each.high < value)
+  split_at(curve, curve.spans.size, value, false)
+  split_at(curve, at, value, false)
+  start = rank_before(curve.spans, at)
+  shares_rise(least, start, curve.weight)
+  shares_rise(start, most, curve.weight)
+  if at < curve.spans.size and curve.spans[at].low < value {
+    split_at(curve, at + 1, value, false)
+    shares_rise(start, curve.spans[at].end, curve.weight)
+    shares_rise(curve.spans[at].end, most, curve.weight)
+  }
+}
+
+spec fn rank_before(spans: [Span], at: Int) -> Int {
+  require 0 <= at <= spans.size
+
+  if at == 0 { 0 } else { spans[at - 1].end }
+}
+
+// Spans are in order, so one of them settles all those on one side of it.
+proof fn split_at(curve: Curve, at: Int, value: F64, or_at: Bool) {
+  require 0 <= at <= curve.spans.size
+
+  spec spans = curve.spans
+
+  claim if at == 0 or is_under(spans[at - 1].low, value, or_at) {
+    rank_before(spans, at) <= partly_under(spans, value, or_at)
+  }
+
+  claim if at == spans.size or not is_under(spans[at].high, value, or_at) {
+    wholly_under(spans, value, or_at) <= rank_before(spans, at)
+  }
+
+  claim partly_under(spans, value, or_at) <= curve.weight
+
+  widths_add_up(spans, at)
+  widths_add_up(spans, spans.size)
+  if at == 0 or is_under(spans[at - 1].low, value, or_at) {
+    prove every span in spans[..at] { is_under(span.low, value, or_at) }
+    prove partly_under(spans[..at], value, or_at) == rank_before(spans, at)
+    prove partly_under(spans[at..], value, or_at) >= 0
+  }
+
+  if at == spans.size or not is_under(spans[at].high, value, or_at) {
+    prove every span in spans[at..] { not is_under(span.high, value, or_at) }
+    prove wholly_under(spans[at..], value, or_at) == 0
+    prove wholly_under(spans[..at], value, or_at) <= rank_before(spans, at)
+  }
+}
+
+proof fn widths_add_up(spans: [Span], at: Int) {
+  require is_curve(spans), 0 <= at <= spans.size
+  decreases at
+
+  claim spans[..at].sum(span => span.end - span.start) == rank_before(spans, at)
+
+  if at > 0 { widths_add_up(spans, at - 1) }
 }
 
 // A percentile that falls in an exact centroid is exactly its number.

@@ -3,10 +3,12 @@
 // An estimate is read from a curve through the centroids' means. Its bounds are the same question's
 // answers with every centroid's numbers all at its lowest, and all at its highest.
 
-import ./centroids { Centroid, in_order, point, sorted_by_mean, weight_of }
+import ./centroids { Centroid, in_order, is_inside_ends, point, sorted_by_mean, weight_of }
 import ./curve {
-  Curve, Percent, Threshold, curve_of, exact_value, ranks_rise, reaches, values_rise,
+  Curve, Percent, Threshold, curve_of, ends_surround, exact_value, higher_ranks, lower_values,
+  ranks_rise, reaches, values_rise,
 }
+import ./ranges { possibly_under, surely_under }
 
 // The true answer is from `lower` to `upper`, and may be either of them.
 pub data Bounds<T> { lower: T, upper: T }
@@ -24,30 +26,64 @@ pub type Summary {
   at_highest: Curve,
 }
   claim @weight == @estimate.weight and @min == @estimate.min and @max == @estimate.max
+  claim @at_lowest.is_at_most(@estimate) and @estimate.is_at_most(@at_highest)
+  claim @min <= @at_lowest.min and @at_highest.max <= @max
 
 pub fn summarize(items: [Centroid]) -> Summary {
   proved require items.size >= 1 and in_order(items) and weight_of(items) <= Int.max_value()
+  proved require is_inside_ends(items)
 
   claim result.weight == weight_of(items)
   claim result.min == items[0].mean and result.max == items[items.size - 1].mean
   claim result.follows(items)
 
-  estimate = curve_of(items)
+  (at_lowest, estimate, at_highest) = (all_at_lowest(items), curve_of(items), all_at_highest(items))
+  proof ends_surround(at_lowest, estimate, at_highest, items)
   Summary {
     weight: estimate.weight,
     min: estimate.min,
     max: estimate.max,
     estimate,
-    at_lowest: steps_of(items.map(item => point(item.low, item.weight))),
-    at_highest: steps_of(items.map(item => point(item.high, item.weight))),
+    at_lowest,
+    at_highest,
   }
 }
 
-// Ranges overlap, so their ends aren't in the order of the centroids' means.
-fn steps_of(points: [Centroid]) -> Curve {
-  proved require points.size >= 1 and weight_of(points) <= Int.max_value()
+// Ranges overlap, so their ends have to be put in order.
+fn all_at_lowest(items: [Centroid]) -> Curve {
+  proved require items.size >= 1 and weight_of(items) <= Int.max_value()
 
-  curve_of(sorted_by_mean(points))
+  claim result.weight == weight_of(items) and result.is_at_lowest(items)
+  claim any item in items { item.low == result.min }
+
+  points = items.map(item => point(item.low, item.weight))
+  ordered = sorted_by_mean(points)
+  prove every value: F64 {
+    every or_at: Bool {
+      surely_under(ordered, value, or_at) == possibly_under(items, value, or_at)
+        and possibly_under(ordered, value, or_at) == possibly_under(items, value, or_at)
+    }
+  }
+
+  curve_of(ordered)
+}
+
+fn all_at_highest(items: [Centroid]) -> Curve {
+  proved require items.size >= 1 and weight_of(items) <= Int.max_value()
+
+  claim result.weight == weight_of(items) and result.is_at_highest(items)
+  claim any item in items { item.high == result.max }
+
+  points = items.map(item => point(item.high, item.weight))
+  ordered = sorted_by_mean(points)
+  prove every value: F64 {
+    every or_at: Bool {
+      surely_under(ordered, value, or_at) == surely_under(items, value, or_at)
+        and possibly_under(ordered, value, or_at) == surely_under(items, value, or_at)
+    }
+  }
+
+  curve_of(ordered)
 }
 
 // Estimates the lowest number that has at least this percent of the weight at or below it.
@@ -101,17 +137,30 @@ pub fn Summary.bottom_mean(self, percent: Percent) -> F64 {
 
 // Returns the bounds of the true `percentile`.
 pub fn Summary.percentile_bounds(self, percent: Percent) -> Bounds<F64> {
+  claim @min <= result.lower <= @percentile(percent) <= result.upper <= @max
+
+  proof lower_values(@at_lowest, @estimate, percent)
+  proof lower_values(@estimate, @at_highest, percent)
   Bounds { lower: @at_lowest.percentile(percent), upper: @at_highest.percentile(percent) }
 }
 
 // Returns the bounds of the true `share_below`, apart from rounding.
 pub fn Summary.share_below_bounds(self, value: Threshold) -> Bounds<F64> {
+  claim 0.0 <= result.lower <= @share_below(value) <= result.upper <= 1.0
+
+  proof higher_ranks(@at_lowest, @estimate, value)
+  proof higher_ranks(@estimate, @at_highest, value)
   Bounds { lower: @at_highest.share_below(value), upper: @at_lowest.share_below(value) }
 }
 
 // Returns the bounds of the true `trimmed_mean`, apart from rounding.
 pub fn Summary.trimmed_mean_bounds(self, from: Percent, to: Percent) -> Bounds<F64> {
   require from <= to
+
+  claim @min <= result.lower <= @trimmed_mean(from, to) <= result.upper <= @max
+
+  proof lower_values(@at_lowest, @estimate, to)
+  proof lower_values(@estimate, @at_highest, from)
 
   // Each curve's sum rounds in its own way, which can swap the two answers, or leave the estimate
   // just outside them. The bounds give way, since a digest with no ranges must keep its estimates.
@@ -122,16 +171,24 @@ pub fn Summary.trimmed_mean_bounds(self, from: Percent, to: Percent) -> Bounds<F
 
 // Returns the bounds of the true `top_mean`, apart from rounding.
 pub fn Summary.top_mean_bounds(self, percent: Percent) -> Bounds<F64> {
+  claim @min <= result.lower <= @top_mean(percent) <= result.upper <= @max
+
   @trimmed_mean_bounds(100 - percent, 100)
 }
 
 // Returns the bounds of the true `bottom_mean`, apart from rounding.
 pub fn Summary.bottom_mean_bounds(self, percent: Percent) -> Bounds<F64> {
+  claim @min <= result.lower <= @bottom_mean(percent) <= result.upper <= @max
+
   @trimmed_mean_bounds(0, percent)
 }
 
 // Returns the bounds of the weight that's at or below a value.
 pub fn Summary.count_bounds(self, value: Threshold) -> Bounds<Int> {
+  claim 0 <= result.lower <= result.upper <= @weight
+
+  proof higher_ranks(@at_lowest, @estimate, value)
+  proof higher_ranks(@estimate, @at_highest, value)
   Bounds { lower: @at_highest.weight_up_to(value), upper: @at_lowest.weight_up_to(value) }
 }
 
@@ -161,20 +218,36 @@ pub proof fn exact_percentile(summary: Summary, items: [Centroid], at: Int, perc
   exact_value(summary.estimate, items, at, percent)
 }
 
-// Asking for a higher percentile never gives a lower answer.
+// Asking for a higher percentile never gives a lower answer, or a lower bound of either kind.
 pub proof fn percentiles_rise(summary: Summary, lower: Percent, higher: Percent) {
   require lower <= higher
 
   claim summary.percentile(lower) <= summary.percentile(higher)
+  claim summary.percentile_bounds(lower).lower <= summary.percentile_bounds(higher).lower
+  claim summary.percentile_bounds(lower).upper <= summary.percentile_bounds(higher).upper
 
   values_rise(summary.estimate, lower, higher)
+  values_rise(summary.at_lowest, lower, higher)
+  values_rise(summary.at_highest, lower, higher)
 }
 
-// The share below a value never falls as the value rises.
+// The share below a value never falls as the value rises, and nor do its bounds.
 pub proof fn shares_below_rise(summary: Summary, lower: Threshold, higher: Threshold) {
   require lower <= higher
 
   claim summary.share_below(lower) <= summary.share_below(higher)
+  claim summary.share_below_bounds(lower).lower <= summary.share_below_bounds(higher).lower
+  claim summary.share_below_bounds(lower).upper <= summary.share_below_bounds(higher).upper
 
   ranks_rise(summary.estimate, lower, higher)
+  ranks_rise(summary.at_lowest, lower, higher)
+  ranks_rise(summary.at_highest, lower, higher)
+}
+
+// Neither bound of a count ever falls as the value rises.
+pub proof fn counts_rise(summary: Summary, lower: Threshold, higher: Threshold) {
+  require lower <= higher
+
+  claim summary.count_bounds(lower).lower <= summary.count_bounds(higher).lower
+  claim summary.count_bounds(lower).upper <= summary.count_bounds(higher).upper
 }

@@ -11,6 +11,16 @@ fn mixed(mean: Finite, weight: Int) -> Centroid {
   Centroid { mean, weight, is_exact: false, low, high }
 }
 
+// Cuts the ranges back to the minimum and the maximum, as in a digest that was saved without them.
+fn summary_of(items: [Centroid]) -> Summary {
+  (lowest, highest) = (items[0].mean, items[items.size - 1].mean)
+  summarize(items.map(each => Centroid {
+    ..each,
+    low: max(each.low, lowest),
+    high: min(each.high, highest),
+  }))
+}
+
 // The numbers from 1 to count, none of them merged.
 fn counting(count: Size) -> Summary {
   require count >= 1
@@ -20,7 +30,7 @@ fn counting(count: Size) -> Summary {
 
 // The middle centroids are spread over 0 to 20 and 20 to 80, at ranks 10 to 30 and 30 to 90.
 fn ramp() -> Summary {
-  summarize([exact(0.0, 10), mixed(10.0, 20), mixed(50.0, 60), exact(500.0, 10)])
+  summary_of([exact(0.0, 10), mixed(10.0, 20), mixed(50.0, 60), exact(500.0, 10)])
 }
 
 test "a percentile of exact numbers is the one at the nearest rank" {
@@ -115,7 +125,7 @@ fn summary_of_any(parts: [(Finite, u64, u8, Bool)]) -> (Summary, List<Centroid>)
       if is_exact { exact(mean, weight) } else { mixed(mean, weight) }
     })
     .sorted_by(each => each.mean)
-  (summarize(items), items)
+  (summary_of(items), items)
 }
 
 // The clamp in trimmed_mean would hide a sum that overflowed, so this also says what a mean is.
@@ -145,7 +155,7 @@ test "the mean of whole centroids comes from their means, and not from their nei
   for to in 1..=5 {
     for from in 0..to {
       alone = summarize(items[from..to].map(each => exact(each.mean))).mean()
-      found = summarize(items).trimmed_mean(Percent(20 * from), Percent(20 * to))
+      found = summary_of(items).trimmed_mean(Percent(20 * from), Percent(20 * to))
       expect found.is_near(alone, alone.abs() * 1e-15 + 1e-320)
     }
   }
