@@ -15,6 +15,8 @@ pub data Centroid { mean: Finite, weight: Weight, is_exact: Bool, low: Finite, h
 
 // Returns a centroid whose numbers all have this value.
 pub fn point(value: Finite, weight: Weight = 1) -> Centroid {
+  claim result.low == result.high == value and result.weight == weight and result.is_exact
+
   Centroid { mean: value, weight, is_exact: true, low: value, high: value }
 }
 

@@ -174,7 +174,7 @@ pub fn reaches(part: Int, whole: Int, percent: Percent) -> Bool {
   in_ticks(part) >= i128(whole) * percent.units
 }
 
-fn share_of(part: Int, whole: Int) -> F64 {
+pub fn share_of(part: Int, whole: Int) -> F64 {
   require 0 <= part <= whole, whole >= 1
 
   claim 0.0 <= result <= 1.0
@@ -283,6 +283,16 @@ pub spec fn Curve.has_sharp_tails(self, tail: Int) -> Bool {
   }
 }
 
+// A percent has 12 places, so 100% is 10^14 of its units.
+pub spec fn is_enough(part: Int, whole: Int, percent: Percent) -> Bool {
+  part * 100_000_000_000_000 >= whole * percent.units
+}
+
+// Whether the lowest part of the weight includes a percentile. Even the 0th is one of the numbers.
+pub spec fn has_percentile(part: Int, whole: Int, percent: Percent) -> Bool {
+  part >= 1 and is_enough(part, whole, percent)
+}
+
 // The weight of the spans whose values are all under this one.
 spec fn wholly_under(spans: [Span], value: F64, or_at: Bool) -> Int {
   spans.sum(span => if is_under(span.high, value, or_at) { span.end - span.start } else { 0 })
@@ -380,6 +390,28 @@ pub proof fn higher_ranks(low: Curve, high: Curve, value: Threshold) {
     wholly_under(low.spans, value, false),
     low.weight,
   )
+}
+
+// Where the weight below a value and the weight up to it are known, they settle each answer.
+pub proof fn answers_from_weights(
+  curve: Curve,
+  value: Threshold,
+  below: Int,
+  up_to: Int,
+  percent: Percent,
+) {
+  require curve.has_under(value, false, below, below), curve.has_under(value, true, up_to, up_to)
+
+  claim curve.weight_up_to(value) == up_to
+  claim 0 <= below <= curve.weight and curve.share_below(value) == share_of(below, curve.weight)
+  claim if has_percentile(up_to, curve.weight, percent) { curve.percentile(percent) <= value }
+  claim if not has_percentile(below, curve.weight, percent) { curve.percentile(percent) >= value }
+
+  counts_spans(curve, value)
+  shares_spans(curve, value)
+  at = curve.span_at(curve.position_of(percent))
+  split_at(curve, at, value, true)
+  split_at(curve, at + 1, value, false)
 }
 
 proof fn counts_spans(curve: Curve, value: Threshold) {
@@ -529,7 +561,7 @@ proof fn quotients_rise(a: Int, b: Int, divisor: Int) {
   claim a / divisor <= b / divisor
 }
 
-proof fn shares_rise(a: Int, b: Int, whole: Int) {
+pub proof fn shares_rise(a: Int, b: Int, whole: Int) {
   require 0 <= a <= b <= whole, 1 <= whole <= Int.max_value()
 
   claim share_of(a, whole) <= share_of(b, whole)

@@ -5,10 +5,11 @@
 
 import ./centroids { Centroid, in_order, is_inside_ends, point, sorted_by_mean, weight_of }
 import ./curve {
-  Curve, Percent, Threshold, curve_of, ends_surround, exact_value, higher_ranks, lower_values,
-  ranks_rise, reaches, values_rise,
+  Curve, Percent, Threshold, answers_from_weights, curve_of, ends_surround, exact_value,
+  has_percentile, higher_ranks, is_enough, lower_values, ranks_rise, reaches, share_of, shares_rise,
+  values_rise,
 }
-import ./ranges { possibly_under, surely_under }
+import ./ranges { encloses, encloses_at, possibly_under, surely_under }
 
 // The true answer is from `lower` to `upper`, and may be either of them.
 pub data Bounds<T> { lower: T, upper: T }
@@ -194,13 +195,19 @@ pub fn Summary.count_bounds(self, value: Threshold) -> Bounds<Int> {
 
 // Judges the target "at least this percent of the weight is at or below this value".
 pub fn Summary.judge(self, percent: Percent, value: Threshold) -> Verdict {
+  claim (result == :met) == is_enough(@count_bounds(value).lower, @weight, percent)
+  claim (result == :missed) == not is_enough(@count_bounds(value).upper, @weight, percent)
+  claim if percent == 0 { result == :met }
+
   count = @count_bounds(value)
   if reaches(count.lower, @weight, percent) { return :met }
   if reaches(count.upper, @weight, percent) { :unknown } else { :missed }
 }
 
 // Whether this is a summary of these centroids.
-pub spec fn Summary.follows(self, items: [Centroid]) -> Bool { @estimate.follows(items) }
+pub spec fn Summary.follows(self, items: [Centroid]) -> Bool {
+  @estimate.follows(items) and @at_lowest.is_at_lowest(items) and @at_highest.is_at_highest(items)
+}
 
 // Whether, for this much of the weight at each end, no centroid is spread out from its mean.
 pub spec fn Summary.has_sharp_tails(self, tail: Int) -> Bool { @estimate.has_sharp_tails(tail) }
@@ -250,4 +257,49 @@ pub proof fn counts_rise(summary: Summary, lower: Threshold, higher: Threshold) 
 
   claim summary.count_bounds(lower).lower <= summary.count_bounds(higher).lower
   claim summary.count_bounds(lower).upper <= summary.count_bounds(higher).upper
+}
+
+// The true count, share and percentile are within their bounds, and a verdict is never wrong. The
+// numbers are all that was received, in any order, which a digest's centroids always enclose.
+pub proof fn truth_is_within_bounds(
+  summary: Summary,
+  items: [Centroid],
+  numbers: [Centroid],
+  percent: Percent,
+  value: Threshold,
+) {
+  require summary.follows(items), encloses(items, numbers), weight_of(numbers) == summary.weight
+  require every number in numbers { number.is_exact }
+
+  spec weight = summary.weight
+  spec below = numbers.sum(number => if number.mean < value { number.weight } else { 0 })
+  spec up_to = numbers.sum(number => if number.mean <= value { number.weight } else { 0 })
+  spec counts = summary.count_bounds(value)
+  spec shares = summary.share_below_bounds(value)
+  spec values = summary.percentile_bounds(percent)
+
+  claim counts.lower <= up_to <= counts.upper
+  claim summary.judge(percent, value)
+    != if is_enough(up_to, weight, percent) { :missed } else { :met }
+  claim 0 <= below <= weight and shares.lower <= F64(below) / F64(weight) <= shares.upper
+
+  // This says that the value is the true percentile.
+  claim if has_percentile(up_to, weight, percent) and not has_percentile(below, weight, percent) {
+    values.lower <= value <= values.upper
+  }
+
+  // Bounds that were wider than the ranges would pass all of those.
+  claim counts.lower == surely_under(items, value, true)
+  claim counts.upper == possibly_under(items, value, true)
+
+  prove encloses_at(items, numbers, value, false) and encloses_at(items, numbers, value, true)
+  prove surely_under(numbers, value, false) == below
+    and possibly_under(numbers, value, false) == below
+  prove surely_under(numbers, value, true) == up_to
+    and possibly_under(numbers, value, true) == up_to
+  (least, most) = (surely_under(items, value, false), possibly_under(items, value, false))
+  answers_from_weights(summary.at_lowest, value, most, possibly_under(items, value, true), percent)
+  answers_from_weights(summary.at_highest, value, least, surely_under(items, value, true), percent)
+  shares_rise(least, below, weight)
+  shares_rise(below, most, weight)
 }
