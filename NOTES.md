@@ -25,7 +25,7 @@ None.
 - Senders are trusted. A digest that passes the reader's check is believed, ranges included, and held at the size that it came in until its next fold. A caller with untrusted senders has to check who they are, and limit their size and weight.
 - The overall mean comes from the centroids, so for numbers that differ only in their last few digits it can be off by about 0.25% of their range.
 - A centroid's range is exactly the lowest and the highest number in it. Ranges may overlap, and have no say in which centroids merge.
-- A question's bounds are its answers with every centroid's numbers all at its lowest, and all at its highest, the smaller first. They have the estimate's arguments, edges and refusals.
+- A question's bounds are its answers with every centroid's numbers all at its lowest, and all at its highest, the smaller first. They have the estimate's arguments, edges and refusals. Where rounding alone would leave an average's estimate outside them, they stretch to hold it.
 - The bounds of a count, which is the weight at or below a value, are exact whole numbers. The value may be infinite, but not NaN.
 - A target is met if the count's lower bound reaches its percent, missed if the upper bound doesn't, and otherwise unknown. That's exact at any weight, and 0% is always met.
 - A digest that was saved without ranges gives the estimates that it gave then. Its blurred centroids reach from its minimum to its maximum, and keep that range through later merges and saves.

@@ -1,6 +1,6 @@
 # tdigest
 
-A t-digest for Stet. It summarizes a stream of weighted numbers as small clusters, called centroids, with the finest detail at both tails. It estimates percentiles, the share below a value, trimmed means and tail averages. You don't need to know the range beforehand, and digests from separate workers can be merged.
+A t-digest for Stet. It summarizes a stream of weighted numbers as small clusters, called centroids, with the finest detail at both tails. It estimates percentiles, the share below a value, trimmed means and tail averages, and gives each of those bounds that the truth can't escape. You don't need to know the range beforehand, and digests from separate workers can be merged.
 
 Add it to your program with `stet add PATH/TO/THIS/FOLDER stats/tdigest`.
 
@@ -17,6 +17,12 @@ fn main() {
   Console.print("{summary.percentile(99)}")  // 990
   Console.print("{summary.top_mean(2)}")  // 2992.75
   Console.print("{summary.share_below(1000.0)}")  // 0.99
+
+  median = summary.percentile_bounds(50)
+  Console.print("{median.lower} to {median.upper}")  // 493 to 501
+
+  // Is at least 99% of the weight at or below 1,000?
+  Console.print(summary.judge(99, 1000.0).name)  // met
 }
 ```
 
@@ -30,10 +36,8 @@ demo/main.stet is a longer example, in which workers send their digests as JSON.
 | `add(value, weight = 1)` | Adds a number. A weight is a whole number, and 0 adds nothing. It fails with `:not_finite`, with `:negative_weight`, or with `:too_heavy` if the total wouldn't fit in an Int. |
 | `merge(other)` | Adds all that another digest received. It fails with `:too_coarse` if that one has a lower compression, or with `:too_heavy`. |
 | `weight`, `min()`, `max()` | The exact total weight and range. An empty digest has no range. |
-| `centroids()` | The centroids in order. Each has a `mean` and a `weight`, and `is_exact` if all its numbers are equal. |
+| `centroids()` | The centroids in order. Each has a `mean` and a `weight`, its lowest and highest number as `low` and `high`, and `is_exact` if all its numbers are equal. Their ranges may overlap. |
 | `summary()` | A snapshot that answers the questions below, or none if the digest is empty. Keep it for all your questions. |
-
-A Digest can be written and read with `json` or `bytes`.
 
 | On a `Summary` | What it returns |
 |-|-|
@@ -42,20 +46,35 @@ A Digest can be written and read with `json` or `bytes`.
 | `trimmed_mean(from, to)` | The mean of the weight between two percentiles, as in `trimmed_mean(5, 95)`. |
 | `top_mean(p)`, `bottom_mean(p)` | The mean of the highest or the lowest p%. |
 | `mean()`, `weight`, `min`, `max` | The same, for all the numbers. |
+| `percentile_bounds(p)`, `share_below_bounds(value)`, `trimmed_mean_bounds(from, to)`, `top_mean_bounds(p)`, `bottom_mean_bounds(p)` | A `lower` and an `upper` bound, which hold both the true answer and the estimate. |
+| `count_bounds(value)` | The same for the weight that's at or below a value, as exact whole numbers. |
+| `judge(p, value)` | Whether at least p% of the weight is at or below a value. It's `:met` if the count's lower bound reaches p%, `:missed` if its upper bound doesn't, and otherwise `:unknown`. |
 
-A percent is a decimal from 0 to 100 with up to 12 places. Write a literal such as `99.9`, or convert a float with `to_percent(x)`, which rounds it, and returns none if that's out of range. It's a caller's mistake, and panics, to pass a compression below 1, a NaN to `share_below`, or a `from` that's above `to`.
+A question's bounds are its answers with every centroid's numbers all at its lowest, and then all at its highest. The true share or average can be outside them by a rounding error, but a percentile or a count never is. An average's bounds also take in its estimate, where rounding alone would have left that out.
+
+A percent is a decimal from 0 to 100 with up to 12 places. Write a literal such as `99.9`, or convert a float with `to_percent(x)`, which rounds it, and returns none if that's out of range. It's a caller's mistake, and panics, to pass a compression below 1, a NaN as a summary's `value`, or a `from` that's above `to`.
+
+## Saving
+
+A Digest can be written and read with `json` or `bytes`, and both keep its ranges. The reader refuses a range that has only one end, leaves out its centroid's mean, reaches past the minimum or the maximum, or has any width though its centroid is exact or weighs 1.
+
+What earlier versions wrote still opens, and gives the same estimates. It has no ranges, so each blurred centroid is taken to reach from that digest's minimum to its maximum. **Old saved digests make bounds wide:** outside the rarest numbers they cover nearly that whole range, and most targets there are unknown. Those centroids keep their ranges through merges and saves, and pass them on to any that they merge with.
+
+Earlier versions can't read the new bytes. They can read the new JSON, but they drop its ranges.
 
 ## Accuracy and size
 
 A merged centroid weighs at most `2 * min(weight below it, weight above it) / compression`. By default that's 1% of the total in the middle, and the lowest and highest 100 numbers are kept exactly. A number counts as many times as its weight, so one heavy number can use up those 100.
 
-On the test streams, from the 0.1st percentile to the 99.9th, the rank is off by less than 3% of its distance to the nearer end, so the 99th is between the true 98.97th and 99.03rd. As with any t-digest, that isn't guaranteed for every order of arrival. It reached 5% for thousands of small digests that were merged in pairs, and about 20% for numbers that closed in on zero from both sides, over hundreds of powers of ten.
+On the test streams, from the 0.1st percentile to the 99.9th, the rank is off by less than 3% of its distance to the nearer end, so the 99th is between the true 98.97th and 99.03rd. As with any t-digest, that isn't guaranteed for every order of arrival. It reached 5% for thousands of small digests that were merged in pairs, and from 20% to 100% for numbers that closed in on zero from both sides, over hundreds of powers of ten.
 
-Where the data has a wide gap, a centroid can straddle it or be spread into it. A percentile there can be a value that never occurred, and a trimmed mean that's cut there can be far off, so trim well clear of outliers.
+Where the data has a wide gap, a centroid can straddle it or be spread into it. A percentile there can be a value that never occurred, and a trimmed mean that's cut there can be far off, so trim well clear of outliers. The bounds show when that's happened.
+
+Bounds typically span 4% to 10% of the distance to the nearer end, in rank. For 400,000 numbers in random order, the median's ran from about the true 48th percentile to the 51st, and the 99th's from the 98.97th to the 99.02nd. They're narrower for sorted numbers. For numbers that closed in from both sides, the 99th's reached the 99.2nd.
 
 If the numbers differ only in their last few digits, as timestamps can, one more is too light to move a heavy centroid's mean. The median and the mean of such streams came out low by under 0.5% of their range, up to 100 million numbers.
 
-The number of centroids grows with the logarithm of the weight. A billion numbers made about 2,200, at 24 bytes each. On one machine, bench/main.stet took about 40 ns to add a number, 40 ns for a percentile and 40 µs for a merge.
+The number of centroids grows with the logarithm of the weight. A billion numbers made about 2,200, at 40 bytes each. Each takes about 30 bytes when it's written as bytes, 110 as JSON, and 120 in a summary. On one machine, bench/main.stet took about 60 ns to add a number and 50 µs for a merge, which is about 1.2 times as long as without ranges. Making a summary took 100 µs, which is about three times as long. A percentile took 50 ns, and its bounds 100 ns.
 
 ## What's proved
 
@@ -66,6 +85,7 @@ Of a digest, through any adds and merges:
 - Neighbors merge only when the size limit allows it, even if they're equal.
 - The rarest numbers keep their values: at each end, as much weight as the compression. A summary never spreads those out.
 - It stays small. No neighbors are left that could have merged, so there are at most `2 * (compression + 1)` centroids for each bit of the weight. By default that's 6,060 for a billion numbers. The buffer holds fewer than there are centroids, or than 2,048.
+- Ranges are never too narrow. At any value, the weight that they put surely below it is no more than was received there, and the weight that they put possibly below it is no less. When two centroids merge, the range is exactly from the lower of their lows to the higher of their highs.
 - `add` and `merge` fail in just the cases above, and then change nothing.
 
 Of one summary, rounding errors included:
@@ -74,13 +94,16 @@ Of one summary, rounding errors included:
 - A percentile that falls in an exact centroid is exactly its number.
 - The share below a value is from 0 to 1, and never falls as the value rises. It's 0 up to the minimum, and 1 above the maximum.
 - An average is between its two percentiles, and so between the minimum and the maximum. It's clamped to them, so this doesn't show that it's close. That it isn't NaN is partly checked at run time, as below.
+- The true count and the true percentile are within their bounds, and so is the true share once it's rounded to a float. So `:met` and `:missed` are never wrong. A count's bounds are exactly what the ranges give, and a target is `:unknown` only if they're on both sides of it.
+- Every estimate is within its own bounds. Those of a percentile or an average are from the minimum to the maximum, and those of a share from 0 to 1. An average's bounds are stretched to hold its estimate, so that this takes no more than rounding is only tested.
+- Neither bound of a percentile, a share or a count ever falls as the percent or the value rises.
 
-The centroids that a digest writes are always accepted by a reader, and give a digest with the same centroids, weight and range. And the package's own code doesn't overflow or index out of range.
+The centroids that a digest writes are always accepted by a reader, and give a digest with the same centroids, ranges, weight, minimum and maximum. A centroid that's read without a range gets the one described above. And the package's own code doesn't overflow or index out of range.
 
 ## What's checked at run time
 
 - **An average's sum.** Its terms are proved finite, but they're added by Stet's `ExactSum`, which has no claims. So every call checks that the sum isn't NaN, and would panic if it were.
-- **A digest that's read from outside.** Every read checks that its centroids are in order, that their weight fits in an Int, and that those that aren't exact are within their limits. It's proved to refuse just those that fail this. But a reader can't know what the sender received, so the proofs take those centroids, and whether they're exact, on trust. If some other program sent neighbors that could have merged, they're all held until the next fold.
+- **A digest that's read from outside.** Every read checks that its centroids are in order, that their ranges are possible, that their weight fits in an Int, and that those that aren't exact are within their limits. It's proved to refuse just those that fail this. But a reader can't know what the sender received, so the proofs take those centroids, their ranges and whether they're exact on trust. If some other program sent neighbors that could have merged, they're all held until the next fold.
 
 ## What's only tested
 
@@ -89,5 +112,8 @@ These are compared with a model that keeps every number, or with worked examples
 - How close the estimates are, near zero and far from it.
 - That while nothing has merged, averages and shares are right apart from rounding, and that a whole centroid counts as its mean.
 - That a merged centroid has the right mean, and that the digest still calls one exact if all its numbers are equal.
+- That the true average is within its bounds, apart from rounding.
+- That a centroid's range is exactly that of its own numbers after many merges, and that the bounds of a percentile, a share or an average are no wider than the ranges make them.
+- That what earlier versions wrote gives the same estimates.
 - That the JSON or the bytes decode to the centroids that were written.
 - Which problem a refused call names, and how `to_percent` rounds.

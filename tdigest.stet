@@ -209,7 +209,7 @@ pub fn Digest.centroids(self) -> List<Centroid> {
 }
 
 // Returns a snapshot that answers questions, or none if the digest is empty. Making one costs about
-// as much as a fold, so keep it for all your questions.
+// as much as two or three folds, so keep it for all your questions.
 pub fn Digest.summary(self) -> Summary? {
   claim (result is none) == (@weight == 0)
   claim if result is some(made) {

@@ -26,12 +26,26 @@ fn main() -> u8 {
   for _ in 0..1000 { all.merge(digest) }
   Console.print("merge: {nanos_each(start, 1000)} ns, {all.centroids().size} centroids")
 
+  var weights = 0
+  start = Clock.monotonic()
+  for _ in 0..1000 { weights += digest.summary()?.weight else never }
+  Console.print("summary: {nanos_each(start, 1000)} ns, weighing {weights / 1000}")
+
   summary = digest.summary() else panic("at least one number was added")
   percents = List.filled_by(1000, _ => to_percent(rng.float() * 100.0) else never)
   var sum = 0.0
   start = Clock.monotonic()
   for i in 0..1_000_000 { sum += summary.percentile(percents[i % 1000]) }
   Console.print("percentile: {nanos_each(start, 1_000_000)} ns, averaging {sum / 1e6}")
+
+  var widths = 0.0
+  start = Clock.monotonic()
+  for i in 0..1_000_000 {
+    bounds = summary.percentile_bounds(percents[i % 1000])
+    widths += bounds.upper - bounds.lower
+  }
+
+  Console.print("bounds: {nanos_each(start, 1_000_000)} ns, averaging {widths / 1e6} wide")
   Console.print("weight: {summary.weight}, 99th percentile: {summary.percentile(99).to_fixed(1)}")
   0
 }

@@ -34,5 +34,9 @@ fn main() {
   print_time("mean", summary.mean())
   print_time("mean of middle 90%", summary.trimmed_mean(5, 95))
   print_time("mean of slowest 1%", summary.top_mean(1))
+  bounds = summary.percentile_bounds(99)
+  print_time("p99 is at least", bounds.lower)
+  print_time("p99 is at most", bounds.upper)
+  Console.print("99% within 80 ms: {summary.judge(99, 80.0).name}")
   Console.print("{(100.0 * summary.share_below(50.0)).to_fixed(2)}% took under 50 ms")
 }
