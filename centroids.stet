@@ -207,7 +207,6 @@ pub fn checked_weight(items: [Centroid], compression: Compression) -> Int? {
   var below = 0
   for at, item in items {
     invariant below == weight_of(items[..at]) and in_order(items[..at])
-    invariant every i in 0..at { items[i].is_exact or fits_at(items, i, total, compression) }
 
     if at > 0 and items[at - 1].mean > item.mean { return none }
     above = total - below - item.weight

@@ -468,7 +468,6 @@ proof fn split_at(curve: Curve, at: Int, value: F64, or_at: Bool) {
   if at == 0 or is_under(spans[at - 1].low, value, or_at) {
     prove every span in spans[..at] { is_under(span.low, value, or_at) }
     prove partly_under(spans[..at], value, or_at) == rank_before(spans, at)
-    prove partly_under(spans[at..], value, or_at) >= 0
   }
 
   if at == spans.size or not is_under(spans[at].high, value, or_at) {

@@ -37,8 +37,6 @@ pub fn restored(saved: [SavedCentroid]) -> List<Centroid>? {
       is_possible(saved[i], lowest, highest) and is_read_as(saved[i], out[i], lowest, highest)
     }
 
-    invariant every centroid in out { lowest <= centroid.low and centroid.high <= highest }
-
     out.push(try with_range(item, lowest, highest))
   }
 

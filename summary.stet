@@ -141,7 +141,7 @@ pub fn Summary.percentile_bounds(self, percent: Percent) -> Bounds<F64> {
   claim @min <= result.lower <= @percentile(percent) <= result.upper <= @max
 
   proof lower_values(@at_lowest, @estimate, percent)
-  proof lower_values(@estimate, @at_highest, percent)
+  proof lower_values(@estimate, @at_highest, percent)  // The estimate is between the other curves.
   Bounds { lower: @at_lowest.percentile(percent), upper: @at_highest.percentile(percent) }
 }
 
@@ -161,7 +161,7 @@ pub fn Summary.trimmed_mean_bounds(self, from: Percent, to: Percent) -> Bounds<F
   claim @min <= result.lower <= @trimmed_mean(from, to) <= result.upper <= @max
 
   proof lower_values(@at_lowest, @estimate, to)
-  proof lower_values(@estimate, @at_highest, from)
+  proof lower_values(@estimate, @at_highest, from)  // So neither answer is past the other end.
 
   // Each curve's sum rounds in its own way, which can swap the two answers, or leave the estimate
   // just outside them. The bounds give way, since a digest with no ranges must keep its estimates.
@@ -247,8 +247,8 @@ pub proof fn shares_below_rise(summary: Summary, lower: Threshold, higher: Thres
   claim summary.share_below_bounds(lower).upper <= summary.share_below_bounds(higher).upper
 
   ranks_rise(summary.estimate, lower, higher)
-  ranks_rise(summary.at_lowest, lower, higher)
-  ranks_rise(summary.at_highest, lower, higher)
+  ranks_rise(summary.at_lowest, lower, higher)   // This gives the upper bound.
+  ranks_rise(summary.at_highest, lower, higher)  // And this gives the lower one.
 }
 
 // Neither bound of a count ever falls as the value rises.
