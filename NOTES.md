@@ -1,7 +1,7 @@
 # Notes
 
 ## Open questions
-None.
+- **What should a shrink do if even compression 1 leaves too many centroids?** The ticket allows any number from 2 up, but the numbers 1 to 6 keep 4 centroids at compression 1, and there's no lower one. Going further would merge past the size limit (rule 4), and stopping there would leave more than was asked for (rule 13). So for now that shrink fails, and changes nothing.
 
 ## Rules that must always hold
 1. No weight is lost or made up: the centroids add up to exactly what was received.
@@ -13,9 +13,11 @@ None.
 7. A centroid calls itself exact only if all its numbers are equal.
 8. The share below a value never falls as the value rises.
 9. A digest stays small through adds and merges: its size grows only with the logarithm of its weight.
-10. The true answer, from all the numbers received, is within its bounds, whatever the order of adds, merges and saves. Only a share or an average may miss, and only by rounding. So "met" and "missed" are never wrong.
+10. The true answer, from all the numbers received, is within its bounds, whatever the order of adds, merges, shrinks and saves. Only a share or an average may miss, and only by rounding. So "met" and "missed" are never wrong.
 11. Every estimate is within its own bounds.
 12. Neither bound of a percentile, a share or a count ever falls as the percent or the value rises.
+13. A digest that has just been shrunk has no more centroids than was asked for, and the same weight.
+14. Shrinking it again to the same number changes nothing.
 
 ## Other rules
 - A weight is a whole number, so a caller with fractions has to scale them first.
@@ -33,6 +35,8 @@ None.
 - The mean of a range with no width is the percentile there, so `top_mean(0)` is the maximum.
 - A number that's heavier than the size limit stays as one exact centroid, and is never split.
 - A merge keeps the compression of the digest that's merged into.
+- A shrink to fewer than 2 centroids is refused, even if the digest is empty. Otherwise a digest that lists few enough is left just as it is, with its compression and its buffer.
+- Any other shrink merges the centroids that the digest lists, once, at the highest compression that leaves few enough. The digest keeps that compression, and not the number, so it may grow again.
 - Asking a digest for a summary or its centroids doesn't change it. One that's written and read back has had its buffer folded, so its later estimates and bounds can differ slightly from the original's.
 - A centroid of weight 1 from outside is answered for as an exact one, however it's marked.
 - 0.0 and -0.0 count as the same number.
