@@ -127,6 +127,30 @@ pub fn compress(items: [Centroid], total: Int, compression: Compression) -> List
   out
 }
 
+// Returns the highest compression that leaves at most this many centroids, or none if even 1 leaves
+// more. The search stays below `too_fine`, which is known to leave more.
+pub fn highest_compression(
+  items: [Centroid],
+  total: Int,
+  most: Int,
+  too_fine: Compression,
+) -> Compression? {
+  proved require in_order(items) and total == weight_of(items)
+
+  if compress(items, total, 1).size > most { return none }
+
+  // A higher compression never leaves fewer centroids, so the range can be halved.
+  var low: Compression = 1, high = too_fine
+  while high - low > 1 {
+    decreases high - low
+
+    middle = low + (high - low) / 2
+    if compress(items, total, middle).size <= most { low = middle } else { high = middle }
+  }
+
+  low
+}
+
 // Sorting is most of the cost of adding a number, and it's faster by an integer key.
 pub fn sorted_by_mean(items: [Centroid]) -> List<Centroid> {
   claim in_order(result) and is_permutation(result, items)

@@ -8,9 +8,9 @@ must only panic explicitly
 import bytes { Bytes }
 import json { Json }
 import ./centroids {
-  checked_weight, compress, ends_are_range, has_range, in_order, interleave, is_compact, is_inside,
-  is_inside_ends, keeps_detail, merged_within_limit, sorted_by_mean, order_is_ignored, point,
-  stands_for, weight_of,
+  checked_weight, compress, ends_are_range, has_range, highest_compression, in_order, interleave,
+  is_compact, is_inside, is_inside_ends, keeps_detail, merged_within_limit, sorted_by_mean,
+  order_is_ignored, point, stands_for, weight_of,
 }
 import ./curve
 import ./floats
@@ -35,7 +35,13 @@ pub type Verdict = summary.Verdict
 // A fold visits every centroid, so it waits for at least as many numbers, and at least this many.
 const smallest_batch = 2048
 
-pub type Problem = not_finite | negative_weight | too_heavy | too_coarse
+pub type Problem =
+  | not_finite
+  | negative_weight
+  | too_heavy
+  | too_coarse
+  | fewer_than_two
+  | cannot_fit
 
 Problem is Shown {
   fn text(self) -> Text {
@@ -44,6 +50,8 @@ Problem is Shown {
       :negative_weight => "a weight can't be negative"
       :too_heavy => "a digest's total weight can't be over {Int.max_value()}"
       :too_coarse => "a digest can't take in one that has a lower compression"
+      :fewer_than_two => "a digest can't be shrunk to fewer than 2 centroids"
+      :cannot_fit => "even a compression of 1 leaves more centroids than were asked for"
     }
   }
 }
@@ -147,6 +155,17 @@ pub fn Digest.merge(edit self, other: Digest) fails Problem {
   spec unfolded = @folded + @buffer
   @fold()
   proof enclosures_chain(@held(), unfolded, (old self).held() + other.held())
+}
+
+// Leaves at most this many centroids, by lowering the compression no further than that takes. It
+// fails if even a compression of 1 leaves more, since nothing may merge past the size limit.
+pub fn Digest.shrink(edit self, most: Int) fails Problem {
+  if most < 2 { fail :fewer_than_two }
+  listed = @centroids()
+  if listed.size <= most { return }
+  @compression = highest_compression(listed, @weight, most, @compression) else fail :cannot_fit
+  @folded = compress(listed, @weight, @compression)
+  @buffer = []
 }
 
 fn Digest.fold(edit self) {

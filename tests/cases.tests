@@ -1,4 +1,4 @@
-// Worked examples of ranges and bounds, using only what a caller can.
+// Worked examples of ranges, bounds and shrinking, using only what a caller can.
 
 import bytes
 import codec
@@ -192,16 +192,119 @@ test "rounding doesn't swap a mean's bounds, or leave its estimate outside them"
   expect summary.top_mean_bounds(63) == between(9.595238095238095, 9.595238095238097)
 }
 
-test "400 workers' digests bound the 99th percentile closely" {
+// The numbers 1 to 400,000, which 400 workers have sent.
+fn from_workers() -> Digest {
   trip = each(Trip.by_json, Trip.by_bytes)
   var all = Digest.new()
   for run in List.filled_by(400_000, i => F64(1 + 7919 * i % 400_000)).chunks(1000) {
     all.merge(sent(digest_of(run), trip))
   }
 
-  summary = summary_of(all)
+  all
+}
+
+test "400 workers' digests bound the 99th percentile closely" {
+  summary = summary_of(from_workers())
   expect summary.percentile_bounds(99) == between(395_906.0, 396_064.0)
   expect summary.percentile_bounds(99.99) == between(399_960.0, 399_960.0)
   expect [395_905.0, 396_000.0, 396_064.0].map(value => summary.judge(99, value))
     == [:missed, :unknown, :met]
+}
+
+fn one_to_six() -> Digest { digest_of([1.0, 2.0, 3.0, 4.0, 5.0, 6.0]) }
+
+fn shrunk(take digest: Digest, most: Int) -> Digest {
+  digest.shrink(most)
+  digest
+}
+
+test "a digest that lists few enough centroids is left as it is" {
+  expect shrunk(one_to_six(), each(6, 1000, Int.max_value())) == one_to_six()
+  expect shrunk(Digest.new(), 2) == Digest.new()
+
+  // This one holds four numbers in its buffer, but lists three centroids.
+  expect shrunk(close_pair(), 3) == close_pair()
+}
+
+test "a shrink to fewer than 2 fails, and changes nothing" {
+  before = each(one_to_six(), digest_of([1.0]), Digest.new())
+  var digest = copy before
+  expect digest.shrink(each(1, 0, -1, Int.min_value())) fails :fewer_than_two
+  expect digest == before
+}
+
+test "a shrink uses the highest compression that leaves few enough, and that's saved" {
+  digest = shrunk(one_to_six(), 5)
+  expect digest.compression == 2
+  expect ranges_of(digest) == [
+    (1.0, 1.0, 1.0, 1),
+    (2.0, 2.0, 2.0, 1),
+    (3.0, 3.5, 4.0, 2),
+    (5.0, 5.0, 5.0, 1),
+    (6.0, 6.0, 6.0, 1),
+  ]
+  expect shrunk(digest, 5) == digest and sent(digest, each(Trip.all)) == digest
+}
+
+test "a shrink can go down to compression 1" {
+  digest = shrunk(one_to_six(), 4)
+  expect digest.compression == 1
+  expect ranges_of(digest)
+    == [(1.0, 1.0, 1.0, 1), (2.0, 2.5, 3.0, 2), (4.0, 4.5, 5.0, 2), (6.0, 6.0, 6.0, 1)]
+  expect summary_of(digest).percentile_bounds(50) == between(2.0, 3.0)
+}
+
+test "a shrink that no compression can reach fails, and changes nothing" {
+  before = each(one_to_six(), shrunk(one_to_six(), 4))
+  var digest = copy before
+  expect digest.shrink(each(2, 3)) fails :cannot_fit
+  expect digest == before
+}
+
+test "a shrunk digest merges by its new compression, and may grow again" {
+  var digest = shrunk(one_to_six(), 5), finer = Digest.new()
+  expect finer.merge(digest) fails :too_coarse
+  if each(false, true) {
+    digest.merge(digest_of([7.0, 8.0]))
+  } else {
+    for value in [7.0, 8.0] { digest.add(value) }
+  }
+
+  expect digest.compression == 2
+  expect digest.centroids().map(each => each.mean) == [1.0, 2.0, 3.5, 5.5, 7.0, 8.0]
+}
+
+test "a shrink finds the exact compression, however high it is" {
+  var digest = Digest.new(9_223_372_036_854_775_807)
+  for value in [0.0, 30.0] { digest.add(value, 2_305_843_009_213_693_952) }
+  digest.add(10.0)
+  digest.add(20.0, 3)
+  digest.shrink(3)
+  expect digest.compression == 1_152_921_504_606_846_976
+  expect ranges_of(digest).size == 3 and ranges_of(digest)[1] == (10.0, 17.5, 20.0, 4)
+}
+
+test "a shrink keeps the wide ranges of a digest that was saved with none" {
+  var digest = json.decode<Digest>(
+    `{"compression":2,"centroids":[{"mean":1,"weight":1,"is_exact":true},`
+      + `{"mean":2,"weight":1,"is_exact":true},{"mean":3.5,"weight":2,"is_exact":false},`
+      + `{"mean":5.5,"weight":2,"is_exact":false},{"mean":7,"weight":1,"is_exact":true},`
+      + `{"mean":8,"weight":1,"is_exact":true}]}`
+  )
+  digest.shrink(5)
+  expect digest.compression == 1
+  expect ranges_of(digest).size == 5 and ranges_of(digest)[2] == (1.0, 4.5, 8.0, 4)
+}
+
+test "400 workers' digests have wider bounds, the further they're shrunk" {
+  all = from_workers()
+  expect all.centroids().size == 1159
+  for (most, compression, size, bounds) in [
+    (200, 15, 194, between(395_748.0, 396_313.0)),
+    (100, 7, 99, between(395_635.0, 396_697.0)),
+  ] {
+    digest = shrunk(all, most)
+    expect digest.compression == compression and digest.centroids().size == size
+    expect summary_of(digest).percentile_bounds(99) == bounds
+  }
 }
