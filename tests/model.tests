@@ -87,7 +87,52 @@ test "with too high a compression to merge, the mean is exact, however heavy the
 }
 
 type Coarse = Int where 1 <= it <= 8
-type Step = add(Finite, u32) | merge(List<(Finite, u8)>) | send(Bool)
+type Room = Int where 2 <= it <= 40
+type Step = add(Finite, u32) | merge(List<(Finite, u8)>) | send(Bool) | shrink(Room)
+
+// Each centroid's weight, lowest number and highest number.
+fn outline_of(digest: Digest) -> List<(Int, F64, F64)> {
+  digest.centroids().map(each => (each.weight, each.low, each.high))
+}
+
+// The outline after each centroid has joined the one before it, wherever the size limit allows.
+fn outline_at(digest: Digest, compression: Compression) -> List<(Int, F64, F64)> {
+  var out = List<(Int, F64, F64)>(), seen = 0
+  for (weight, low, high) in outline_of(digest) {
+    above = digest.weight - seen - weight
+    if out.last() is some((held, from, to))
+        and held + weight <= 2 * min(seen - held, above) / compression {
+      out[out.size - 1] = (held + weight, min(from, low), max(to, high))
+    } else {
+      out.push((weight, low, high))
+    }
+
+    seen += weight
+  }
+
+  out
+}
+
+// Shrinks a digest, and compares that with trying every compression from its own down.
+fn check_shrink(edit digest: Digest, most: Int) {
+  before = copy digest
+  for compression in reverse 1..=before.compression {
+    expected = outline_at(before, compression)
+    if expected.size > most { continue }
+    digest.shrink(most)
+    expect digest.compression == compression and outline_of(digest) == expected
+    expect digest.weight == before.weight
+    if compression == before.compression { expect digest == before }
+
+    once = copy digest
+    digest.shrink(most)
+    expect digest == once
+    return
+  }
+
+  expect digest.shrink(most) fails :cannot_fit
+  expect digest == before
+}
 
 // Returns a digest and a model that have been through the same steps.
 fn after(steps: [Step], compression: Coarse) -> (Digest, Model) {
@@ -108,6 +153,7 @@ fn after(steps: [Step], compression: Coarse) -> (Digest, Model) {
         digest = sent(digest, if is_json { :by_json } else { :by_bytes })
         expect digest.centroids() == written
       }
+      :shrink(most) => check_shrink(edit digest, most)
     }
   }
 
@@ -322,6 +368,23 @@ test "bounds hold through ties and overlaps, at any weight, and if some senders 
   check_bounds(digest, model_of(received), percents, List.filled_by(29, i => F64(i - 14) / 2.0))
 }
 
+test "a digest shrinks to each size as the model does, and its bounds still hold" (
+  compression: Coarse,
+  pairs: [(i8, Light)],
+  is_heavy: Bool,
+  has_ranges: Bool,
+) {
+  unit = if is_heavy { Int.max_value() / (1 + 3 * pairs.size) } else { 1 }
+  samples = pairs.map(((value, weight)) => Sample { value: F64(value), weight: unit * weight })
+  made = digest_of(samples, compression * compression)
+  full = if has_ranges { made } else { without_ranges(made) }
+  for most in 2..=full.centroids().size {
+    var digest = copy full
+    check_shrink(edit digest, most)
+    check_bounds(sent(digest, :by_bytes), model_of(samples), [10, 90], [])
+  }
+}
+
 type Shape = uniform | long_tail | two_peaks | rising | falling | closing_in | weighted
 
 fn samples_of(shape: Shape, count: Size) -> List<Sample> {
@@ -392,4 +455,15 @@ test "a few repeated values come back as themselves, away from the steps between
   summary = summary_of(digest_of(samples))
   percents: List<Percent> = [1, 10, 30, 50, 70, 90, 99]
   expect percents.map(p => summary.percentile(p)) == [0.0, 0.0, 100.0, 200.0, 300.0, 400.0, 400.0]
+}
+
+test "digests that were shrunk to different compressions merge into one of the lowest" {
+  samples = samples_of(each(Shape.all), 20_000)
+  var hours: List<Digest> = [digest_of(samples[..1000]), digest_of(samples[1000..])]
+  for edit hour in hours { check_shrink(edit hour, 100) }
+  expect hours[0].merge(hours[1]) fails :too_coarse
+
+  var day = Digest.new(hours.map(hour => hour.compression).min() else 100)
+  for hour in hours { day.merge(hour) }
+  check_bounds(day, model_of(samples), [0.1, 1, 10, 90, 99, 99.9], [])
 }
