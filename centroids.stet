@@ -2,6 +2,7 @@
 
 import ./floats { Finite, blend, order_key }
 import ./ranges { encloses, encloses_at }
+import ./shrinking { merging, size_at, sizes_rise }
 
 pub type Weight = Int where it >= 1
 
@@ -53,6 +54,7 @@ pub fn compress(items: [Centroid], total: Int, compression: Compression) -> List
 
   claim weight_of(result) == total and in_order(result)
   claim result.is_empty() == items.is_empty()
+  claim result.size == size_at(items, compression)
 
   // Neither end is merged.
   claim if not items.is_empty() {
@@ -81,6 +83,8 @@ pub fn compress(items: [Centroid], total: Int, compression: Compression) -> List
   for done in 1..items.size {
     invariant out.size >= 1 and below == weight_of(out[..out.size - 1])
     invariant weight_of(out) == weight_of(items[..done])
+    invariant out.size == merging(items, done, compression).size
+    invariant below == merging(items, done, compression).below
     invariant in_order(out) and out[out.size - 1].mean <= items[done - 1].mean
     invariant identical(out[0], items[0])
     invariant if is_inside_ends(items) { is_inside(out, items[0].mean, items[items.size - 1].mean) }
@@ -136,18 +140,28 @@ pub fn highest_compression(
   too_fine: Compression,
 ) -> Compression? {
   proved require in_order(items) and total == weight_of(items)
+  proved require size_at(items, too_fine) > most
 
+  claim (result is none) == (size_at(items, 1) > most)
+  claim if result is some(found) { found < too_fine and size_at(items, found) <= most }
+  claim every higher: Compression {
+    if higher > (result else 0) { size_at(items, higher) > most }
+  }
+
+  proof sizes_rise(items, 1)
   if compress(items, total, 1).size > most { return none }
 
   // A higher compression never leaves fewer centroids, so the range can be halved.
   var low: Compression = 1, high = too_fine
   while high - low > 1 {
     decreases high - low
+    invariant low < high <= too_fine and size_at(items, low) <= most < size_at(items, high)
 
     middle = low + (high - low) / 2
     if compress(items, total, middle).size <= most { low = middle } else { high = middle }
   }
 
+  proof sizes_rise(items, high)
   low
 }
 
@@ -391,4 +405,17 @@ pub proof fn records_combine(
   require stands_for(kept, a + b, tail)
 
   claim stands_for(kept, given_a + given_b, tail)
+}
+
+// The same for a shrink, which leaves a record of a record, with shorter tails.
+pub proof fn records_chain(
+  a: [Centroid],
+  b: [Centroid],
+  c: [Centroid],
+  tail: Int,
+  longer_tail: Int,
+) {
+  require stands_for(a, b, tail), stands_for(b, c, longer_tail), tail <= longer_tail
+
+  claim stands_for(a, c, tail)
 }

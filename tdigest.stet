@@ -10,12 +10,13 @@ import json { Json }
 import ./centroids {
   checked_weight, compress, ends_are_range, has_range, highest_compression, in_order, interleave,
   is_compact, is_inside, is_inside_ends, keeps_detail, merged_within_limit, sorted_by_mean,
-  order_is_ignored, point, stands_for, weight_of,
+  order_is_ignored, point, records_chain, stands_for, weight_of,
 }
 import ./curve
 import ./floats
 import ./ranges { encloses, enclosures_chain, reordering_encloses }
 import ./saving { restored, restores_saved, to_saved }
+import ./shrinking { compact_stays, size_at }
 import ./size { compact_is_short }
 import ./summary { summarize }
 
@@ -160,12 +161,51 @@ pub fn Digest.merge(edit self, other: Digest) fails Problem {
 // Leaves at most this many centroids, by lowering the compression no further than that takes. It
 // fails if even a compression of 1 leaves more, since nothing may merge past the size limit.
 pub fn Digest.shrink(edit self, most: Int) fails Problem {
+  spec before = (old self).centroids()
+
+  claim succeeds == (most >= 2 and (before.size <= most or size_at(before, 1) <= most))
+  claim if succeeds { @centroids().size <= most }
+  claim @weight == old @weight and @min() == (old self).min() and @max() == (old self).max()
+  claim if fails or before.size <= most {
+    identical(self, old self)
+  } else {
+    @compression < old @compression
+      and @centroids().size == size_at(before, @compression)
+      and merged_within_limit(@centroids(), before, @compression)
+      and stands_for(@held(), (old self).held(), @compression)
+      and encloses(@held(), (old self).held())
+      and @is_small()
+  }
+
+  // No more detail goes than has to.
+  claim if succeeds and before.size > most {
+    every higher: Compression {
+      if higher > @compression { size_at(before, higher) > most }
+    }
+  }
+
   if most < 2 { fail :fewer_than_two }
   listed = @centroids()
   if listed.size <= most { return }
+  proof compact_stays(listed, listed.size, @compression)
   @compression = highest_compression(listed, @weight, most, @compression) else fail :cannot_fit
   @folded = compress(listed, @weight, @compression)
   @buffer = []
+  proof records_chain(@held(), listed, (old self).held(), @compression, old @compression)
+  proof enclosures_chain(@held(), listed, (old self).held())
+}
+
+// A digest that's been shrunk is left as it is by a second shrink to the same number.
+pub proof fn shrinks_once(digest: Digest, most: Int) {
+  claim if shrunk(digest, most) is some(once) and shrunk(once, most) returns again {
+    again is some(twice) and identical(twice, once)
+  }
+}
+
+// A claim can't edit a digest, so this shrinks a copy. It returns none if that fails.
+fn shrunk(take digest: Digest, most: Int) -> Digest? {
+  digest.shrink(most) catch _ { return none }
+  digest
 }
 
 fn Digest.fold(edit self) {
