@@ -47,7 +47,27 @@ fn main() -> u8 {
 
   Console.print("bounds: {nanos_each(start, 1_000_000)} ns, averaging {widths / 1e6} wide")
   Console.print("weight: {summary.weight}, 99th percentile: {summary.percentile(99).to_fixed(1)}")
+
+  time_shrink(digest, 200)
+
+  // The highest compression has the longest search.
+  var finest = Digest.new(Int.max_value())
+  for value in pool[..5000] { finest.add(value) }
+  time_shrink(finest, 200)
+
+  // With heavy ends, centroids merge at nearly every compression that it tries.
+  for value in [0.0, 1e9] { finest.add(value, 1 << 61) }
+  time_shrink(finest, 200)
   0
+}
+
+fn time_shrink(digest: Digest, most: Int) {
+  var copies = List.filled(100, digest)
+  start = Clock.monotonic()
+  for edit each in copies { each.shrink(most) }
+  nanos = nanos_each(start, copies.size)
+  sizes = "{digest.centroids().size} to {copies[0].centroids().size} centroids"
+  Console.print("shrink: {nanos} ns, {sizes}, compression {copies[0].compression}")
 }
 
 fn usage() -> u8 {
