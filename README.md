@@ -35,6 +35,7 @@ demo/main.stet is a longer example, in which workers send their digests as JSON.
 | `Digest.new(compression = 100)` | Makes an empty digest. A higher compression is closer, and larger. |
 | `add(value, weight = 1)` | Adds a number. A weight is a whole number, and 0 adds nothing. It fails with `:not_finite`, with `:negative_weight`, or with `:too_heavy` if the total wouldn't fit in an Int. |
 | `merge(other)` | Adds all that another digest received. It fails with `:too_coarse` if that one has a lower compression, or with `:too_heavy`. |
+| `shrink(most)` | Lowers the compression until there are at most that many centroids. It fails with `:fewer_than_two`, or with `:cannot_fit` if even compression 1 leaves more. |
 | `weight`, `min()`, `max()` | The exact total weight and range. An empty digest has no range. |
 | `centroids()` | The centroids in order. Each has a `mean` and a `weight`, its lowest and highest number as `low` and `high`, and `is_exact` if all its numbers are equal. Their ranges may overlap. |
 | `summary()` | A snapshot that answers the questions below, or none if the digest is empty. Keep it for all your questions. |
@@ -62,11 +63,39 @@ What earlier versions wrote still opens, and gives the same estimates. It has no
 
 Earlier versions can't read the new bytes. They can read the new JSON, but they drop its ranges.
 
+## Shrinking
+
+To make a digest fit the room that you have, give the most centroids that it may keep:
+
+```stet
+hour.shrink(200)
+```
+
+One that lists no more than that is left just as it is. Otherwise its centroids merge in the usual way, at the highest compression that leaves few enough. From then on it's an ordinary digest of that compression, which `hour.compression` gives. The number isn't remembered, so later adds and merges may grow it again.
+
+**A very small number can be out of reach.** No compression is lower than 1, and that left 14 centroids of a thousand numbers, 25 of 400,000 and 39 of a billion. A shrink to fewer than it leaves fails with `:cannot_fit`, and changes nothing.
+
+**Shrinking widens bounds, for good.** Halving the centroids roughly doubles their width, and fewer of the rarest numbers stay exact. For the numbers 1 to 400,000, from 400 workers:
+
+| Shrunk to | Compression | Centroids | As bytes | The median's bounds | The 99th percentile's bounds |
+|-|-|-|-|-|-|
+| Not shrunk | 100 | 1,159 | 34.5 KB | 190,736 to 206,640 | 395,906 to 396,064 |
+| 200 | 15 | 194 | 5.8 KB | 174,219 to 210,509 | 395,748 to 396,313 |
+| 100 | 7 | 99 | 3.0 KB | 176,097 to 236,914 | 395,635 to 396,697 |
+| 50 | 2 | 38 | 1.2 KB | 112,745 to 239,537 | 394,526 to 397,331 |
+
+Digests that were shrunk to the same number can have different compressions, and a merge refuses one that's lower than its own. So merge them into a new digest that has the lowest:
+
+```stet
+var day = Digest.new(hours.map(hour => hour.compression).min() else 100)
+for hour in hours { day.merge(hour) }
+```
+
 ## Accuracy and size
 
 A merged centroid weighs at most `2 * min(weight below it, weight above it) / compression`. By default that's 1% of the total in the middle, and the lowest and highest 100 numbers are kept exactly. A number counts as many times as its weight, so one heavy number can use up those 100.
 
-On the test streams, from the 0.1st percentile to the 99.9th, the rank is off by less than 3% of its distance to the nearer end, so the 99th is between the true 98.97th and 99.03rd. As with any t-digest, that isn't guaranteed for every order of arrival. It reached 5% for thousands of small digests that were merged in pairs, and from 20% to 100% for numbers that closed in on zero from both sides, over hundreds of powers of ten.
+On the test streams, at the default compression and from the 0.1st percentile to the 99.9th, the rank is off by less than 3% of its distance to the nearer end, so the 99th is between the true 98.97th and 99.03rd. As with any t-digest, that isn't guaranteed for every order of arrival. It reached 5% for thousands of small digests that were merged in pairs, and from 20% to 100% for numbers that closed in on zero from both sides, over hundreds of powers of ten.
 
 Where the data has a wide gap, a centroid can straddle it or be spread into it. A percentile there can be a value that never occurred, and a trimmed mean that's cut there can be far off, so trim well clear of outliers. The bounds show when that's happened.
 
@@ -74,11 +103,11 @@ Bounds typically span 4% to 10% of the distance to the nearer end, in rank. For 
 
 If the numbers differ only in their last few digits, as timestamps can, one more is too light to move a heavy centroid's mean. The median and the mean of such streams came out low by under 0.5% of their range, up to 100 million numbers.
 
-The number of centroids grows with the logarithm of the weight. A billion numbers made about 2,200, at 40 bytes each. Each takes about 30 bytes when it's written as bytes, 110 as JSON, and 120 in a summary. On one machine, bench/main.stet took about 60 ns to add a number and 50 µs for a merge, which is about 1.2 times as long as without ranges. Making a summary took 100 µs, which is about three times as long. A percentile took 50 ns, and its bounds 100 ns.
+The number of centroids grows with the logarithm of the weight. A billion numbers made about 2,200, at 40 bytes each. Each takes about 30 bytes when it's written as bytes, 110 as JSON, and 120 in a summary. On one machine, bench/main.stet took about 60 ns to add a number and 50 µs for a merge, which is about 1.2 times as long as without ranges. Making a summary took 100 µs, which is about three times as long. A percentile took 50 ns, and its bounds 100 ns. Shrinking took 0.1 ms for a default digest of 1,200 centroids, and up to 2.6 ms for 5,000 at the highest compression.
 
 ## What's proved
 
-Of a digest, through any adds and merges:
+Of a digest, through any adds, merges and shrinks, and for the compression that it has by then:
 
 - The centroids' weights add up to exactly the weight received, and the minimum and the maximum are exact.
 - A centroid that isn't exact is within the size limit at its rank. Exact ones never have more weight at a value than was received there, so a blurred one can't pass for exact.
@@ -86,7 +115,8 @@ Of a digest, through any adds and merges:
 - The rarest numbers keep their values: at each end, as much weight as the compression. A summary never spreads those out.
 - It stays small. No neighbors are left that could have merged, so there are at most `2 * (compression + 1)` centroids for each bit of the weight. By default that's 6,060 for a billion numbers. The buffer holds fewer than there are centroids, or than 2,048.
 - Ranges are never too narrow. At any value, the weight that they put surely below it is no more than was received there, and the weight that they put possibly below it is no less. When two centroids merge, the range is exactly from the lower of their lows to the higher of their highs.
-- `add` and `merge` fail in just the cases above, and then change nothing.
+- A shrink that succeeds leaves no more centroids than was asked for, and a second one to the same number changes nothing. A digest that had few enough is unchanged. Otherwise, every higher compression would have left too many.
+- `add`, `merge` and `shrink` fail in just the cases above, and then change nothing.
 
 Of one summary, rounding errors included:
 
@@ -114,6 +144,7 @@ These are compared with a model that keeps every number, or with worked examples
 - That a merged centroid has the right mean, and that the digest still calls one exact if all its numbers are equal.
 - That the true average is within its bounds, apart from rounding.
 - That a centroid's range is exactly that of its own numbers after many merges, and that the bounds of a percentile, a share or an average are no wider than the ranges make them.
+- Just which neighbors a shrink merges. How many are left is proved, and so is the size limit.
 - That what earlier versions wrote gives the same estimates.
 - That the JSON or the bytes decode to the centroids that were written.
 - Which problem a refused call names, and how `to_percent` rounds.
