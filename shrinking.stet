@@ -1,7 +1,7 @@
 // How many centroids each compression leaves, and why a shrink can search for one by halves.
 // Nothing here runs.
 
-import ./centroids { Centroid, Compression, is_compact, pair_fits_at, weight_of, within_limit }
+import ./centroids { Centroid, Compression, is_compact, weight_of, within_limit }
 
 // The number of centroids that are left after neighbors merge, from the lowest up.
 pub spec fn size_at(items: [Centroid], compression: Int) -> Int {
@@ -64,8 +64,5 @@ pub proof fn compact_stays(items: [Centroid], done: Int, compression: Compressio
   claim merging(items, done, compression).size == done
   claim merging(items, done, compression).below == weight_of(items[..done - 1])
 
-  if done > 1 {
-    compact_stays(items, done - 1, compression)
-    prove not pair_fits_at(items, done - 1, weight_of(items), compression)
-  }
+  if done > 1 { compact_stays(items, done - 1, compression) }
 }

@@ -39,6 +39,8 @@ proof fn middle_doubles(
 
     // Each run weighs as much as was outside it, so what's between them has twice that outside.
     prove weight_of(items[..from + 2 * pairs]) - weight_of(items[..from]) >= outside
+
+    // The run at the top is as heavy.
     prove weight_of(items[..to]) - weight_of(items[..to - 2 * pairs]) >= outside
     middle_doubles(
       items,
