@@ -1,0 +1,44 @@
+# Reviews
+
+## 2027-01-06, at 839d5dd
+
+### Bugs, worst first
+
+**1. Below the default compression, the mean and the median of timestamps come out far too low.**
+
+- Input: for i from 0 to 999,999, `digest.add(1.7e15 + F64(7919 * i % 1000))`. Those are 1,000 whole numbers the size of microsecond timestamps, 1,000 times each, and a float holds each exactly.
+- The right answer: above 1.7e15, the mean is 499.5 and the median 499. For such numbers NOTES.md allows the mean about 0.25% of their range, which is 2.5, and README.md reports under 0.5% for both. Neither limits that to one compression.
+- What it did:
+
+| Digest | `mean()` | `percentile(50)` | The mean is low by |
+|-|-|-|-|
+| `Digest.new()` | 497.5 | 494.5 | 0.2% of the range |
+| `Digest.new(10)` | 479.25 | 462 | 2% |
+| `Digest.new(1)` | 411.25 | 372.75 | 8.8% |
+| Default, with `shrink(200)` after the first 100,000 | 488.75 | 478.75 | 1.1% |
+| The same with `shrink(100)` | 475.75 | 454.5 | 2.4% |
+| The same with `shrink(50)` | 449.75 | 419.75 | 5% |
+
+With 0.0 in place of 1.7e15, every row gives a mean of 499.5 and a median from 493 to 500, so a low compression alone doesn't cost this. A shrink after the last add left the mean at 497.5. The bounds held the truth in every row.
+
+**2. For the very tiniest floats, an average is wrong, and its bounds leave out the truth.** Few users will have such numbers.
+
+- Input: a default digest, and for i from 0 to 999, `digest.add(5e-324 * F64(1 + i % 100))`.
+- The right answer: the mean is 50.5 times 5e-324, so 50 or 51 times it once it's rounded. Rule 10 lets bounds miss only by rounding.
+- What it did: `mean()` and both of `trimmed_mean_bounds(0, 100)` are 5e-324, the minimum. It's the same at a compression too high for anything to merge. With 100,000 unmerged numbers in steps of 1e-320, all three were 9% low. In steps of 1e-310 they were right to 12 digits.
+
+### Known gaps, for the owner to decide
+
+README.md or NOTES.md names each of these.
+
+- **A shrink to a number that the ticket allows can fail.** The numbers 1 to 6 can't be shrunk to 3 or 2. A number that worked once can stop working: with `shrink(25)` after each 1,000 of the ticket's 400,000 numbers, 365 of the 400 shrinks failed with `:cannot_fit`.
+- **A shrink can blur outliers into answers that were clear of them.** For i from 0 to 399,999, add 30,000 if 125 divides i, and otherwise `1 + 7919 * i % 200`. The 99th percentile is 200, and the digest says so, even after `shrink(100)`. After `shrink(50)` it says 7,084, and `trimmed_mean(0, 99)` goes from 100.4 to 117. The percentile's bounds show it, as 200 to 30,000. README.md warns of gaps, but under Shrinking it only says that bounds roughly double.
+- **One small old digest spoils a large new one's bounds.** The first 1,000 of the ticket's numbers were saved without ranges, and the other 399,000 added after reading that. The median's bounds were 1 and 399,820, where they'd otherwise be 189,152 and 203,519.
+- **A damaged digest can be believed.** Of the 2,232 ways to flip one bit in a small digest's bytes, 643 were accepted. None caused a panic. Trusting senders is settled, but that now covers digests that are kept for a year, too.
+
+### What was tried, and held
+
+- 1,422 random histories of adds, merges, shrinks and saves, against a model in exact fractions. They had ties, both zeros, the largest floats, far outliers, weights up to 2^50 and the edge percents. Percentiles, counts and averages were within their bounds, no verdict was wrong, and the last shrink of each matched trying every compression. Averages were allowed rounding and 1e-320, so this doesn't cover bug 2.
+- For a third of those, a build from before ranges wrote JSON, bytes and a list of digests as bytes. All opened with the same estimates. That build read a new digest's JSON and refused its bytes, as README.md says.
+- A saved digest cut short at every length, which was always refused. A digest merged with its own copy until it was too heavy. The edges of `to_percent`. The demo, and README.md's example through `stet add`.
+- Shrinking 5,000 centroids at the highest compression took about 2 ms. Three million took 3 s, after a trip through both saved forms.
