@@ -107,28 +107,33 @@ The number of centroids grows with the logarithm of the weight. A billion number
 
 ## What's proved
 
+The proofs take a digest that's read from JSON or bytes on trust. If it was changed on the way and still passes the reader's check, its answers and bounds can be wrong.
+
 Of a digest, through any adds, merges and shrinks, and for the compression that it has by then:
 
 - The centroids' weights add up to exactly the weight received, and the minimum and the maximum are exact.
-- A centroid that isn't exact is within the size limit at its rank. Exact ones never have more weight at a value than was received there, so a blurred one can't pass for exact.
+- A centroid that isn't exact is within the size limit at its rank. Exact ones never have more weight at a value than was received there.
 - Neighbors merge only when the size limit allows it, even if they're equal.
-- The rarest numbers keep their values: at each end, as much weight as the compression. A summary never spreads those out.
-- It stays small. No neighbors are left that could have merged, so there are at most `2 * (compression + 1)` centroids for each bit of the weight. By default that's 6,060 for a billion numbers. The buffer holds fewer than there are centroids, or than 2,048.
-- Ranges are never too narrow. At any value, the weight that they put surely below it is no more than was received there, and the weight that they put possibly below it is no less. When two centroids merge, the range is exactly from the lower of their lows to the higher of their highs.
+- The rarest numbers keep their values, in the digest and in its summary. That's the lowest and the highest 100 at compression 100, but only 7 at each end after a shrink to compression 7. A number counts as many times as its weight.
+- It stays small. No neighbors are left that could have merged, so there are at most `2 * (compression + 1)` centroids for each bit of the weight. By default that's 6,060 for a billion numbers. The numbers that are still waiting in its buffer are fewer than that limit or 2,048, whichever is larger.
+- Taken together, ranges are never too narrow. The weight received below any value is at least that of the centroids that are wholly below it, and at most that of those that reach below it. When two centroids merge, the range is exactly from the lower of their lows to the higher of their highs.
 - A shrink that succeeds leaves no more centroids than was asked for, and a second one to the same number changes nothing. A digest that had few enough is unchanged. Otherwise, every higher compression would have left too many.
-- `add`, `merge` and `shrink` fail in just the cases above, and then change nothing.
+- `add`, `merge` and `shrink` fail in just the cases listed under Calls, and then change nothing.
 
 Of one summary, rounding errors included:
 
 - The minimum and the maximum are the 0th and the 100th percentile, and a higher percentile never gives a lower answer.
-- A percentile that falls in an exact centroid is exactly its number.
+- A percentile that falls in an exact centroid is estimated as exactly its number. That needn't be the true percentile, since other centroids' ranges can overlap it. Only the bounds say what's certain.
 - The share below a value is from 0 to 1, and never falls as the value rises. It's 0 up to the minimum, and 1 above the maximum.
 - An average is between its two percentiles, and so between the minimum and the maximum. It's clamped to them, so this doesn't show that it's close. That it isn't NaN is partly checked at run time, as below.
-- The true count and the true percentile are within their bounds, and so is the true share once it's rounded to a float. So `:met` and `:missed` are never wrong. A count's bounds are exactly what the ranges give, and a target is `:unknown` only if they're on both sides of it.
-- Every estimate is within its own bounds. Those of a percentile or an average are from the minimum to the maximum, and those of a share from 0 to 1. An average's bounds are stretched to hold its estimate, so that this takes no more than rounding is only tested.
+- The true count and the true percentile are within their bounds, and so is the true share once it's rounded to a float. So `:met` and `:missed` are never wrong. That the true average is within its bounds is only tested.
+- A count's bounds are exactly what the ranges give, and a target is `:unknown` only if the upper one reaches it and the lower one doesn't.
+- Every estimate is within its own bounds. Those of a percentile or an average are from the minimum to the maximum, and those of a share from 0 to 1. An average's bounds are stretched to hold its estimate. It's only tested that they stretch by no more than a rounding error.
 - Neither bound of a percentile, a share or a count ever falls as the percent or the value rises.
 
-The centroids that a digest writes are always accepted by a reader, and give a digest with the same centroids, ranges, weight, minimum and maximum. A centroid that's read without a range gets the one described above. And the package's own code doesn't overflow or index out of range.
+A reader always accepts the centroids that a digest writes, and gets a digest with the same compression, centroids, ranges, weight, minimum and maximum. Turning them into JSON or bytes and back is only tested. A centroid that's read without a range gets the one described under Saving.
+
+The package's own code doesn't overflow or index out of range.
 
 ## What's checked at run time
 
