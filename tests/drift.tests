@@ -1,7 +1,8 @@
 // Means and medians of numbers that differ only in their last few digits.
 
-import tdigest { Digest }
-import ./helpers { summary_of }
+import random
+import tdigest { Digest, Percent }
+import ./helpers { Trip, sent, summary_of }
 
 // Each whole number from 0 to 999 comes once in every 1,000.
 fn scattered(i: Int) -> F64 { F64(7919 * i % 1000) }
@@ -35,4 +36,90 @@ test "timestamps keep their mean and their median when a gap is filled late" {
   summary = summary_of(digest)
   expect (summary.mean() - 1.7e15).is_near(499.9, 2.5)
   expect (summary.percentile(50) - 1.7e15).is_near(499.0, 15.0)
+}
+
+// Some neighboring floats, which are evenly spaced. A model counts in whole steps from the first of
+// them, so its sums are exact.
+data Grid { first: Digits, exponent: Exponent, is_negative: Bool }
+
+type Digits = Int where 1 << 52 <= it <= (1 << 53) - (1 << 16)
+type Exponent = Int where -1015 <= it <= 971  // That's from about 1e-290 to the largest floats.
+
+fn Grid.base(self) -> F64 {
+  F64(if @is_negative { -@first - (1 << 16) + 1 } else { @first })
+}
+
+fn Grid.value_at(self, steps: Int) -> F64 { (@base() + F64(steps)).ldexp(@exponent) }
+
+fn Grid.steps_to(self, value: F64) -> F64 { value.ldexp(-@exponent) - @base() }
+
+type Coarse = Int where 1 <= it <= 20
+type Count = Int where 1 <= it <= 1500
+type Shift = Int where 0 <= it <= 40
+type Step = add(Count, Shift) | merge(Count, Shift) | shrink(u8) | send(Trip)
+
+test "the mean doesn't drift, for numbers of any size and through any steps" (
+  grid: Grid,
+  width: u16,
+  compression: Coarse,
+  steps: [Step; 6],
+  seed: Int,
+) {
+  var digest = Digest.new(compression), rng = random.new(seed)
+  var received = List<(Int, Int)>(), trips = 0
+  for step in steps {
+    match step {
+      :add(count, shift) | :merge(count, shift) => for _ in 0..count {
+        (at, weight) = (rng.below(Int(width) + 1), 1 << shift)
+        received.push((at, weight))
+        if step is :add(_, _) {
+          digest.add(grid.value_at(at), weight)
+        } else {
+          var other = Digest.new(compression)
+          other.add(grid.value_at(at), weight)
+          digest.merge(other)
+        }
+      }
+      :shrink(most) => digest.shrink(Int(most) + 2) catch :cannot_fit {}
+      :send(trip) => {
+        digest = sent(digest, trip)
+        if trip is not :stays { trips += 1 }
+      }
+    }
+  }
+
+  summary = digest.summary() else return
+  truth = F64(received.sum(((at, weight)) => i128(at) * weight)) / F64(digest.weight)
+  expect grid.steps_to(summary.mean()).is_near(truth, F64(2 + trips))
+}
+
+test "the mean is within two steps at weights that a float can't hold" (grid: Grid, seed: Int) {
+  var rng = random.new(seed)
+  for _ in 0..200 {
+    var digest = Digest.new(1), sum: i128 = 0
+    for _ in 0..8 {
+      (at, weight) = (rng.below(100), (1 << 53) + rng.below(1 << 48))
+      digest.add(grid.value_at(at), weight)
+      sum += i128(at) * weight
+    }
+
+    expect grid.steps_to(summary_of(digest).mean()).is_near(F64(sum) / F64(digest.weight), 2.0)
+  }
+}
+
+test "percentiles are about as close far from zero as they are near it" {
+  grid = Grid { first: 3 << 51, exponent: each(-1015, 971), is_negative: each(false, true) }
+  compression = each(1, 10, 100)
+  var near = Digest.new(compression), far = Digest.new(compression), rng = random.new(1)
+  for _ in 0..200_000 {
+    at = rng.below(1000)
+    near.add(F64(at))
+    far.add(grid.value_at(at))
+  }
+
+  (near_zero, far_off) = (summary_of(near), summary_of(far))
+  percents: List<Percent> = [1, 10, 25, 50, 75, 90, 99]
+  for percent in percents {
+    expect grid.steps_to(far_off.percentile(percent)).is_near(near_zero.percentile(percent), 3.0)
+  }
 }
