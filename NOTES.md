@@ -18,6 +18,7 @@
 12. Neither bound of a percentile, a share or a count ever falls as the percent or the value rises.
 13. A digest that has just been shrunk has no more centroids than was asked for, and the same weight.
 14. Shrinking it again to the same number changes nothing.
+15. The mean doesn't drift as numbers pile up, however far from zero they are, and whatever the compression. It's within 0.25% of their range, or two steps between floats if that's more, and one more step for each trip through a saved form. Only merged numbers that are all below 1e-290 in size may be rougher.
 
 ## Other rules
 - A weight is a whole number, so a caller with fractions has to scale them first.
@@ -25,7 +26,6 @@
 - The size limit is twice the weight between a centroid and the nearer end, divided by the compression.
 - A digest with a lower compression is refused by a merge, even if it's empty.
 - Senders are trusted. A digest that passes the reader's check is believed, ranges included, and held at the size that it came in until its next fold. A caller with untrusted senders has to check who they are, and limit their size and weight.
-- The overall mean comes from the centroids, so for numbers that differ only in their last few digits it can be off by about 0.25% of their range.
 - A centroid's range is exactly the lowest and the highest number in it. Ranges may overlap, and have no say in which centroids merge.
 - A question's bounds are its answers with every centroid's numbers all at its lowest, and all at its highest, the smaller first. They have the estimate's arguments, edges and refusals. Where rounding alone would leave an average's estimate outside them, they stretch to hold it.
 - The bounds of a count, which is the weight at or below a value, are exact whole numbers. The value may be infinite, but not NaN.

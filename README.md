@@ -101,9 +101,9 @@ Where the data has a wide gap, a centroid can straddle it or be spread into it. 
 
 Bounds typically span 4% to 10% of the distance to the nearer end, in rank. For 400,000 numbers in random order, the median's ran from about the true 48th percentile to the 51st, and the 99th's from the 98.97th to the 99.02nd. They're narrower for sorted numbers. For numbers that closed in from both sides, the 99th's reached the 99.2nd.
 
-If the numbers differ only in their last few digits, as timestamps can, one more is too light to move a heavy centroid's mean. The median and the mean of such streams came out low by under 0.5% of their range, up to 100 million numbers.
+The mean doesn't drift, even if the numbers differ only in their last few digits, as timestamps can. At any compression, and through any adds, merges and shrinks, it's within 0.25% of their range, or two steps between floats of their size if that's more. Percentiles are about as close as they are near zero. A digest keeps extra digits of each centroid's mean for this. Those aren't listed or saved, so each trip through JSON or bytes may cost one more step.
 
-The number of centroids grows with the logarithm of the weight. A billion numbers made about 2,200, at 40 bytes each. Each takes about 30 bytes when it's written as bytes, 110 as JSON, and 120 in a summary. On one machine, bench/main.stet took about 60 ns to add a number and 50 µs for a merge, which is about 1.2 times as long as without ranges. Making a summary took 100 µs, which is about three times as long. A percentile took 50 ns, and its bounds 100 ns. Shrinking took 0.1 ms for a default digest of 1,200 centroids, and up to 2.6 ms for 5,000 at the highest compression.
+The number of centroids grows with the logarithm of the weight. A billion numbers made about 2,200, at 48 bytes each. Each takes about 30 bytes when it's written as bytes, 110 as JSON, and 120 in a summary. On one machine, bench/main.stet took about 60 ns to add a number and 50 µs for a merge, which is about 1.2 times as long as without ranges. Making a summary took 100 µs, which is about three times as long. A percentile took 50 ns, and its bounds 100 ns. Shrinking took 0.1 ms for a default digest of 1,200 centroids, and up to 2.6 ms for 5,000 at the highest compression.
 
 ## What's proved
 

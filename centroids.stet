@@ -1,6 +1,6 @@
 // Centroids, and the rule for when neighbors may merge.
 
-import ./floats { Finite, blend, order_key }
+import ./floats { Finite, Precise, blend_precisely, order_key }
 import ./ranges { encloses, encloses_at }
 import ./shrinking { merging, size_at, sizes_rise }
 
@@ -11,8 +11,14 @@ pub type Compression = Int where it >= 1
 
 // A cluster of numbers, from its lowest to its highest. It's exact if they're all equal to its
 // mean.
-pub data Centroid { mean: Finite, weight: Weight, is_exact: Bool, low: Finite, high: Finite }
-  where low <= mean <= high and (low == high or (not is_exact and weight > 1))
+pub data Centroid {
+  mean: Finite,
+  weight: Weight,
+  is_exact: Bool,
+  low: Finite,
+  high: Finite,
+  residue: Finite = 0.0,  // What rounding left out of the mean. No answer uses it.
+} where low <= mean <= high and (low == high or (not is_exact and weight > 1))
 
 // Returns a centroid whose numbers all have this value.
 pub fn point(value: Finite, weight: Weight = 1) -> Centroid {
@@ -29,6 +35,8 @@ pub fn fits_limit(weight: Int, below: Int, above: Int, compression: Compression)
   i128(weight) * compression <= 2 * i128(min(below, above))
 }
 
+fn precise_mean(item: Centroid) -> Precise { Precise { rounded: item.mean, residue: item.residue } }
+
 fn joined(lower: Centroid, upper: Centroid) -> Centroid {
   require lower.mean <= upper.mean
   proved require lower.weight + upper.weight <= Int.max_value()
@@ -38,13 +46,16 @@ fn joined(lower: Centroid, upper: Centroid) -> Centroid {
   claim result.is_exact == (lower.is_exact and upper.is_exact and lower.mean == upper.mean)
   claim result.low == min(lower.low, upper.low) and result.high == max(lower.high, upper.high)
 
+  mean = blend_precisely(precise_mean(lower), lower.weight, precise_mean(upper), upper.weight)
+
   // Ranges can overlap, so either centroid may have either end.
   Centroid {
-    mean: blend(lower.mean, lower.weight, upper.mean, upper.weight),
+    mean: mean.rounded,
     weight: lower.weight + upper.weight,
     is_exact: lower.is_exact and upper.is_exact and lower.mean == upper.mean,
     low: min(lower.low, upper.low),
     high: max(lower.high, upper.high),
+    residue: mean.residue,
   }
 }
 
@@ -175,6 +186,14 @@ pub fn sorted_by_mean(items: [Centroid]) -> List<Centroid> {
   out
 }
 
+// Far from zero many numbers tie with a rounded mean. If they all went after it, centroids would
+// take in more from above than from below. So residues settle a tie, unless they're so small beside
+// the ranges that they may be just rounding errors.
+fn is_below(a: Centroid, b: Centroid) -> Bool {
+  if a.mean != b.mean { return a.mean < b.mean }
+  b.residue - a.residue > 1e-12 * max(a.high - a.low, b.high - b.low)
+}
+
 // Combines two ordered lists into one, without merging any centroids.
 pub fn interleave(a: [Centroid], b: [Centroid]) -> List<Centroid> {
   proved require in_order(a) and in_order(b)
@@ -215,7 +234,7 @@ pub fn interleave(a: [Centroid], b: [Centroid]) -> List<Centroid> {
       }
     }
 
-    if j == b.size or (i < a.size and a[i].mean <= b[j].mean) {
+    if j == b.size or (i < a.size and not is_below(b[j], a[i])) {
       out.push(a[i])
       i += 1
     } else {

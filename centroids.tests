@@ -44,9 +44,27 @@ test "a number that's heavier than the limit stays whole and alone" {
 
 expect compressed([], 100) == []
 
-test "interleaving is the same as sorting both lists together" (a: [Centroid], b: [Centroid]) {
+test "interleaving is the same as sorting both lists together" (lists: [List<Centroid>; 2]) {
+  [a, b] = lists.map(items => items.map(each => Centroid { ..each, residue: 0.0 })) else never
   ordered = interleave(a.sorted_by(each => each.mean), b.sorted_by(each => each.mean))
   expect ordered == (a + b).sorted_by(each => each.mean)
+}
+
+test "a residue settles a tie between means, unless it may be a rounding error" {
+  stamps = Centroid {
+    mean: 1.7e15,
+    weight: 9,
+    is_exact: false,
+    low: 1.7e15 - 5.0,
+    high: 1.7e15 + 5.0,
+  }
+
+  (under, over) = (Centroid { ..stamps, residue: -0.1 }, Centroid { ..stamps, residue: 0.1 })
+  expect interleave([over], [exact(1.7e15)]) == [exact(1.7e15), over]
+  expect interleave([exact(1.7e15)], [under]) == [under, exact(1.7e15)]
+
+  small = Centroid { ..stamps, mean: 1.0, low: 0.0, high: 2.0, residue: 1e-16 }
+  expect interleave([small], [exact(1.0)]) == [small, exact(1.0)]
 }
 
 test "sorting by the integer key puts the means in order" (items: [Centroid]) {

@@ -12,7 +12,7 @@ pub data SavedCentroid {
 }
 
 pub fn to_saved(item: Centroid) -> SavedCentroid {
-  Centroid { mean, weight, is_exact, low, high } = item
+  Centroid { mean, weight, is_exact, low, high, residue: _ } = item
   SavedCentroid { mean, weight, is_exact, low, high }
 }
 

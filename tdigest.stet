@@ -25,13 +25,21 @@ pub type PercentDigits = curve.PercentDigits
 pub type Finite = floats.Finite
 pub type Weight = centroids.Weight
 pub type Compression = centroids.Compression
-pub type Centroid = centroids.Centroid
 pub type SavedCentroid = saving.SavedCentroid
 pub type Percent = curve.Percent
 pub type Threshold = curve.Threshold
 pub type Summary = summary.Summary
 pub type Bounds<T> = summary.Bounds<T>
 pub type Verdict = summary.Verdict
+
+// A cluster of numbers, from its lowest to its highest. It's exact if they're all equal to its
+// mean.
+pub data Centroid { mean: Finite, weight: Weight, is_exact: Bool, low: Finite, high: Finite }
+  where low <= mean <= high and (low == high or (not is_exact and weight > 1))
+
+// Inside a digest a centroid's mean has more digits, which aren't listed or saved. Only claims
+// give callers one of these.
+pub type HeldCentroid = centroids.Centroid
 
 // A fold visits every centroid, so it waits for at least as many numbers, and at least this many.
 const smallest_batch = 2048
@@ -60,9 +68,9 @@ Problem is Shown {
 pub type Digest {
   pub readonly compression: Compression,
   pub readonly weight: Int,  // The total that was received.
-  folded: List<Centroid>,
-  buffer: List<Centroid>,  // The numbers since the last fold, in the order that they came.
-  lowest: F64,             // These two are infinite while the digest is empty.
+  folded: List<HeldCentroid>,
+  buffer: List<HeldCentroid>,  // The numbers since the last fold, in the order that they came.
+  lowest: F64,                 // These two are infinite while the digest is empty.
   highest: F64,
 }
   claim @weight == weight_of(@folded) + weight_of(@buffer)
@@ -107,7 +115,7 @@ pub fn Digest.add(edit self, value: F64, weight: Int = 1) fails Problem {
   }
 
   claim if succeeds and weight > 0 {
-    merged_within_limit(@centroids(), (old self).held() + [point(value, weight)], @compression)
+    merged_within_limit(@compacted(), (old self).held() + [point(value, weight)], @compression)
   }
 
   if not value.is_finite() { fail :not_finite }
@@ -139,7 +147,7 @@ pub fn Digest.merge(edit self, other: Digest) fails Problem {
       and @is_small()
   }
 
-  claim merged_within_limit(@centroids(), (old self).held() + other.held(), @compression)
+  claim merged_within_limit(@compacted(), (old self).held() + other.held(), @compression)
 
   if other.compression < @compression { fail :too_coarse }
   if other.weight == 0 { return }
@@ -161,7 +169,7 @@ pub fn Digest.merge(edit self, other: Digest) fails Problem {
 // Leaves at most this many centroids, by lowering the compression no further than that takes. It
 // fails if even a compression of 1 leaves more, since nothing may merge past the size limit.
 pub fn Digest.shrink(edit self, most: Int) fails Problem {
-  spec before = (old self).centroids()
+  spec before = (old self).compacted()
 
   claim succeeds == (most >= 2 and (before.size <= most or size_at(before, 1) <= most))
   claim if succeeds { @centroids().size <= most }
@@ -170,8 +178,8 @@ pub fn Digest.shrink(edit self, most: Int) fails Problem {
     identical(self, old self)
   } else {
     @compression < old @compression
-      and @centroids().size == size_at(before, @compression)
-      and merged_within_limit(@centroids(), before, @compression)
+      and @compacted().size == size_at(before, @compression)
+      and merged_within_limit(@compacted(), before, @compression)
       and stands_for(@held(), (old self).held(), @compression)
       and encloses(@held(), (old self).held())
       and @is_small()
@@ -185,7 +193,7 @@ pub fn Digest.shrink(edit self, most: Int) fails Problem {
   }
 
   if most < 2 { fail :fewer_than_two }
-  listed = @centroids()
+  listed = @compacted()
   if listed.size <= most { return }
   proof compact_stays(listed, listed.size, @compression)
   @compression = highest_compression(listed, @weight, most, @compression) else fail :cannot_fit
@@ -211,15 +219,15 @@ fn shrunk(take digest: Digest, most: Int) -> Digest? {
 fn Digest.fold(edit self) {
   claim identical(self, Digest { ..old self, folded: @folded, buffer: @buffer })
   claim stands_for(@held(), (old self).held(), @compression) and @is_small()
-  claim merged_within_limit(@centroids(), (old self).held(), @compression)
+  claim merged_within_limit(@compacted(), (old self).held(), @compression)
   claim encloses(@held(), (old self).held())
 
-  @folded = @centroids()
+  @folded = @compacted()
   @buffer.clear()
 }
 
 // All that the digest keeps, for claims to use.
-pub spec fn Digest.held(self) -> [Centroid] { @folded + @buffer }
+pub spec fn Digest.held(self) -> [HeldCentroid] { @folded + @buffer }
 
 // Whether the digest has no neighbors that could have merged, and its buffer isn't due for a fold.
 pub spec fn Digest.is_small(self) -> Bool {
@@ -235,7 +243,7 @@ pub proof fn size_is_bounded(digest: Digest, bits: Int) {
   claim digest.centroids().size <= most
   claim digest.held().size < most + max(most, 2048)
 
-  compact_is_short(digest.centroids(), digest.compression, bits)
+  compact_is_short(digest.compacted(), digest.compression, bits)
   compact_is_short(digest.folded, digest.compression, bits)
 }
 
@@ -251,6 +259,19 @@ pub fn Digest.max(self) -> F64? {
 
 // Returns the centroids from lowest to highest, with the buffered numbers folded in.
 pub fn Digest.centroids(self) -> List<Centroid> {
+  claim result.sum(item => item.weight) == @weight
+  claim identical(result, @compacted().map(to_listed))
+
+  @compacted().map(to_listed)
+}
+
+fn to_listed(item: HeldCentroid) -> Centroid {
+  HeldCentroid { mean, weight, is_exact, low, high, residue: _ } = item
+  Centroid { mean, weight, is_exact, low, high }
+}
+
+// Returns the centroids that a fold would leave.
+fn Digest.compacted(self) -> List<HeldCentroid> {
   claim weight_of(result) == @weight and in_order(result) and keeps_detail(result, @compression)
   claim stands_for(result, @held(), @compression) and is_compact(result, @compression)
   claim merged_within_limit(result, @held(), @compression) and is_inside_ends(result)
@@ -275,11 +296,11 @@ pub fn Digest.summary(self) -> Summary? {
     made.weight == @weight
       and made.min == @min()
       and made.max == @max()
-      and made.follows(@centroids())
+      and made.follows(@compacted())
       and made.has_sharp_tails(@compression)
   }
 
-  if @weight == 0 { none } else { summarize(@centroids()) }
+  if @weight == 0 { none } else { summarize(@compacted()) }
 }
 
 // A digest as it's sent to another process, in JSON or bytes.
@@ -291,7 +312,7 @@ pub Digest is StandIn {
   rejection = "must have possible ranges, and be in order, within the size limit and not too heavy"
 
   fn stand_in(self) -> Saved {
-    Saved { compression: @compression, centroids: @centroids().map(to_saved) }
+    Saved { compression: @compression, centroids: @compacted().map(to_saved) }
   }
 
   fn from_stand_in(take saved: Saved) -> Digest? {
@@ -332,7 +353,7 @@ pub proof fn reads_back(digest: Digest) {
     and encloses(back.held(), digest.held())
     and back.is_small()
 
-  restores_saved(digest.centroids(), digest.stand_in().centroids)
+  restores_saved(digest.compacted(), digest.stand_in().centroids)
 }
 
 // Converts a float to a Percent, rounded to 12 places. Returns none if that isn't from 0 to 100.
