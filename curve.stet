@@ -156,17 +156,24 @@ pub fn Curve.trimmed_mean(self, from: Percent, to: Percent) -> F64 {
   total = scaled_below_one(whole)
   scale = total / whole
   prove 0.0 <= scale <= 1e16
+
+  // Weights and sums are rounded, which can cost a few steps between floats. That matters if the
+  // numbers differ only in their last few digits, so those are measured from the lowest of them.
+  (low, high) = (@percentile(from), @percentile(to))
+  origin = if 0.0 < high - low <= 1e-12 * low.abs() { low } else { 0.0 }
   var sum = ExactSum.new()
   for span in @spans[@span_at(start)..=@span_at(end)] {
     first = max(start, in_ticks(span.start))
     last = min(end, in_ticks(span.end))
-    sum.add_product(span.mean_between(first, last), in_weight(last - first) * scale)
+    share = in_weight(last - first) * scale
+    sum.add_product(span.mean_between(first, last), share)
+    if origin != 0.0 { sum.add_product(-origin, share) }
   }
 
   // ExactSum has no claims, so what it makes of those finite terms is checked here.
   scaled = sum.value()
   if scaled.is_nan() { panic("a sum of finite terms isn't NaN") }
-  (scaled / total).clamp(@percentile(from), @percentile(to))  // Rounding can overshoot.
+  (origin + scaled / total).clamp(low, high)  // Rounding can overshoot.
 }
 
 // Whether a part is at least this percent of the whole. Nothing is rounded.
