@@ -1,7 +1,10 @@
 // Centroids as they're written and read. Earlier versions wrote them without their ranges.
 
-import ./centroids { Centroid, Weight, is_inside_ends }
+import ./centroids {
+  Centroid, Weight, in_order, is_compact, is_inside_ends, keeps_detail, weight_of,
+}
 import ./floats { Finite }
+import ./ranges { encloses }
 
 pub data SavedCentroid {
   mean: Finite,
@@ -77,12 +80,31 @@ pub spec fn is_read_as(saved: SavedCentroid, item: Centroid, lowest: F64, highes
   identical(item.mean, saved.mean)
     and item.weight == saved.weight
     and item.is_exact == saved.is_exact
+    and identical(F64(item.residue), 0.0)
     and identical(F64(item.low), saved.low else if is_blurred { lowest } else { saved.mean })
     and identical(F64(item.high), saved.high else if is_blurred { highest } else { saved.mean })
+}
+
+// Whether what came back is just these centroids, apart from their residues.
+pub spec fn is_rounded(back: [Centroid], items: [Centroid]) -> Bool {
+  back.size == items.size
+    and every at in 0..items.size { identical(back[at], Centroid { ..items[at], residue: 0.0 }) }
+}
+
+// Nothing that a digest has to keep to depends on residues.
+pub proof fn residues_are_ignored(back: [Centroid], items: [Centroid], compression: Int) {
+  require is_rounded(back, items)
+
+  claim weight_of(back) == weight_of(items) and encloses(back, items)
+  claim if in_order(items) { in_order(back) }
+  claim if keeps_detail(items, compression) { keeps_detail(back, compression) }
+  claim if is_compact(items, compression) { is_compact(back, compression) }
+
+  prove every at in 0..=items.size { weight_of(back[..at]) == weight_of(items[..at]) }
 }
 
 pub proof fn restores_saved(items: [Centroid], saved: [SavedCentroid]) {
   require is_inside_ends(items), identical(saved, items.map(to_saved))
 
-  claim restored(saved) is some(back) and identical(back, items)
+  claim restored(saved) is some(back) and is_rounded(back, items)
 }

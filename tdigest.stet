@@ -15,7 +15,7 @@ import ./centroids {
 import ./curve
 import ./floats
 import ./ranges { encloses, enclosures_chain, reordering_encloses }
-import ./saving { restored, restores_saved, to_saved }
+import ./saving { residues_are_ignored, restored, restores_saved, to_saved }
 import ./shrinking { compact_stays, size_at }
 import ./size { compact_is_short }
 import ./summary { summarize }
@@ -199,8 +199,8 @@ pub fn Digest.shrink(edit self, most: Int) fails Problem {
   @compression = highest_compression(listed, @weight, most, @compression) else fail :cannot_fit
   @folded = compress(listed, @weight, @compression)
   @buffer = []
-  proof records_chain(@held(), listed, (old self).held(), @compression, old @compression)
-  proof enclosures_chain(@held(), listed, (old self).held())
+  proof records_chain(@folded, listed, (old self).held(), @compression, old @compression)
+  proof enclosures_chain(@folded, listed, (old self).held())
 }
 
 // A digest that's been shrunk is left as it is by a second shrink to the same number.
@@ -353,7 +353,16 @@ pub proof fn reads_back(digest: Digest) {
     and encloses(back.held(), digest.held())
     and back.is_small()
 
-  restores_saved(digest.compacted(), digest.stand_in().centroids)
+  (items, saved) = (digest.compacted(), digest.stand_in())
+  restores_saved(items, saved.centroids)
+  if restored(saved.centroids) is some(rounded) {
+    residues_are_ignored(rounded, items, digest.compression)
+    enclosures_chain(rounded, items, digest.held())
+    if Digest.from_stand_in(saved) is some(back) {
+      prove identical(back.compacted(), rounded)
+      prove identical(rounded.map(to_listed), items.map(to_listed))
+    }
+  }
 }
 
 // Converts a float to a Percent, rounded to 12 places. Returns none if that isn't from 0 to 100.
