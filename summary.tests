@@ -156,7 +156,7 @@ test "the mean of whole centroids comes from their means, and not from their nei
     for from in 0..to {
       alone = summarize(items[from..to].map(each => exact(each.mean))).mean()
       found = summary_of(items).trimmed_mean(Percent(20 * from), Percent(20 * to))
-      expect found.is_near(alone, alone.abs() * 1e-15 + 1e-320)
+      expect found.is_near(alone, alone.abs() * 1e-15 + 1e-323)
     }
   }
 }
@@ -188,6 +188,6 @@ test "for any floats, weights and ranges, only rounding parts a mean from its bo
   (from, to) = (min(a, b), max(a, b))
   (low, high) =
     (summary.at_lowest.trimmed_mean(from, to), summary.at_highest.trimmed_mean(from, to))
-  allowed = max(lowest.abs(), highest.abs()) * 1e-15 + 1e-320
+  allowed = max(lowest.abs(), highest.abs()) * 1e-15 + 1e-323
   expect low - allowed <= summary.trimmed_mean(from, to) <= high + allowed
 }
