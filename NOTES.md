@@ -13,7 +13,7 @@
 7. A centroid calls itself exact only if all its numbers are equal.
 8. The share below a value never falls as the value rises.
 9. A digest stays small through adds and merges: its size grows only with the logarithm of its weight.
-10. The true answer, from all the numbers received, is within its bounds, whatever the order of adds, merges, shrinks and saves. Only a share or an average may miss, and only by rounding. So "met" and "missed" are never wrong.
+10. The true answer, from all the numbers received, is within its bounds, whatever the order of adds, merges, shrinks and saves. Only a share or an average may miss, and only by rounding in its last digits, however small or many the numbers are. So "met" and "missed" are never wrong.
 11. Every estimate is within its own bounds.
 12. Neither bound of a percentile, a share or a count ever falls as the percent or the value rises.
 13. A digest that has just been shrunk has no more centroids than was asked for, and the same weight.
@@ -32,6 +32,7 @@
 - A target is met if the count's lower bound reaches its percent, missed if the upper bound doesn't, and otherwise unknown. That's exact at any weight, and 0% is always met.
 - A digest that was saved without ranges gives the estimates that it gave then. Its blurred centroids reach from its minimum to its maximum, and keep that range through later merges and saves.
 - The reader refuses a range that has only one end, leaves out its centroid's mean, reaches past the digest's minimum or maximum, or has any width though its centroid is exact or weighs 1.
+- For the tiniest floats, an average's bounds miss by at most two steps between floats. So does the average itself, if nothing has merged.
 - The mean of a range with no width is the percentile there, so `top_mean(0)` is the maximum.
 - A number that's heavier than the size limit stays as one exact centroid, and is never split.
 - A merge keeps the compression of the digest that's merged into.

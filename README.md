@@ -103,6 +103,8 @@ Bounds typically span 4% to 10% of the distance to the nearer end, in rank. For 
 
 The mean doesn't drift, even if the numbers differ only in their last few digits, as timestamps can. At any compression, and through any adds, merges and shrinks, it's within 0.25% of their range, or two steps between floats of their size if that's more. Percentiles are about as close as they are near zero. A digest keeps extra digits of each centroid's mean for this. Those aren't listed or saved, so each trip through JSON or bytes may cost one more step.
 
+**If all the numbers are below 1e-290 in size, merged estimates can be rougher than that,** since no float is small enough for those extra digits. An average's bounds still miss the truth by no more than a step or two between floats, however many numbers there are. While nothing has merged, the average itself is as close.
+
 The number of centroids grows with the logarithm of the weight. A billion numbers made about 2,200, at 48 bytes each. Each takes about 30 bytes when it's written as bytes, 110 as JSON, and 120 in a summary. On one machine, bench/main.stet took about 60 ns to add a number and 50 µs for a merge, which is about 1.2 times as long as without ranges. Making a summary took 100 µs, which is about three times as long. A percentile took 50 ns, and its bounds 100 ns. Shrinking took 0.1 ms for a default digest of 1,200 centroids, and up to 2.6 ms for 5,000 at the highest compression.
 
 ## What's proved
@@ -144,10 +146,10 @@ The package's own code doesn't overflow or index out of range.
 
 These are compared with a model that keeps every number, or with worked examples:
 
-- How close the estimates are, near zero and far from it.
+- How close the estimates are, near zero and far from it, and that the mean doesn't drift.
 - That while nothing has merged, averages and shares are right apart from rounding, and that a whole centroid counts as its mean.
 - That a merged centroid has the right mean, and that the digest still calls one exact if all its numbers are equal.
-- That the true average is within its bounds, apart from rounding.
+- That the true average is within its bounds, apart from rounding, however small the numbers are.
 - That a centroid's range is exactly that of its own numbers after many merges, and that the bounds of a percentile, a share or an average are no wider than the ranges make them.
 - Just which neighbors a shrink merges. How many are left is proved, and so is the size limit.
 - That what earlier versions wrote gives the same estimates.

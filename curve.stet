@@ -9,6 +9,7 @@ import math { ExactSum }
 import ./centroids { Centroid, in_order, weight_of }
 import ./floats { Finite, blend, interpolate, interpolate_rises, locate, locate_rises }
 import ./ranges { is_under, possibly_under, surely_under }
+import ./sums { Sum }
 
 // It's a decimal so that 99.9% of 1,000 is exactly 999, and never a rounding error past it.
 pub type PercentDigits = Decimal(12)
@@ -161,19 +162,16 @@ pub fn Curve.trimmed_mean(self, from: Percent, to: Percent) -> F64 {
   // numbers differ only in their last few digits, so those are measured from the lowest of them.
   (low, high) = (@percentile(from), @percentile(to))
   origin = if 0.0 < high - low <= 1e-12 * low.abs() { low } else { 0.0 }
-  var sum = ExactSum.new()
+  var sum = Sum.new()
   for span in @spans[@span_at(start)..=@span_at(end)] {
     first = max(start, in_ticks(span.start))
     last = min(end, in_ticks(span.end))
     share = in_weight(last - first) * scale
-    sum.add_product(span.mean_between(first, last), share)
-    if origin != 0.0 { sum.add_product(-origin, share) }
+    sum.add(span.mean_between(first, last), share)
+    if origin != 0.0 { sum.add(-origin, share) }
   }
 
-  // ExactSum has no claims, so what it makes of those finite terms is checked here.
-  scaled = sum.value()
-  if scaled.is_nan() { panic("a sum of finite terms isn't NaN") }
-  (origin + scaled / total).clamp(low, high)  // Rounding can overshoot.
+  (origin + sum.over(total)).clamp(low, high)  // Rounding can overshoot.
 }
 
 // Whether a part is at least this percent of the whole. Nothing is rounded.
