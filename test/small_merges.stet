@@ -4,24 +4,32 @@
 import bytes
 import tdigest { Compression, Digest }
 
-data Case { compression: Compression, count: Int, run: Int, is_sent: Bool }
+// Each run of the numbers goes to its own worker.
+data Case { compression: Compression, count: Int, run: Int, is_sent: Bool, is_weighted: Bool }
 
-fn number_at(i: Int, count: Int) -> F64 { F64(1 + 7919 * i % count) }
+// Weights are so uneven that even a small digest blurs some of its numbers together.
+fn Case.sample(self, i: Int) -> (F64, Int) {
+  (F64(1 + 7919 * i % @count), if @is_weighted and i % 3 == 0 { 1_000_000 } else { 1 })
+}
 
 fn workers_of(case: Case) -> List<Digest> {
   List.filled_by(case.count / case.run, k => {
     var worker = Digest.new(case.compression)
-    for i in k * case.run..(k + 1) * case.run { worker.add(number_at(i, case.count)) }
+    for i in k * case.run..(k + 1) * case.run {
+      (value, weight) = case.sample(i)
+      worker.add(value, weight)
+    }
+
     if case.is_sent { bytes.try_decode<Digest>(bytes.encode(worker)) else never } else { worker }
   })
 }
 
 // Returns how long the adds took.
 fn time_adds(case: Case) -> Duration {
-  numbers = List.filled_by(case.count, i => number_at(i, case.count))
+  samples = List.filled_by(case.count, i => case.sample(i))
   var all = Digest.new(case.compression)
   start = Clock.monotonic()
-  for number in numbers { all.add(number) }
+  for (value, weight) in samples { all.add(value, weight) }
   Clock.monotonic() - start
 }
 
@@ -48,8 +56,18 @@ fn is_quick(case: Case) -> Bool {
 }
 
 fn main() -> u8 {
-  cases =
-    [false, true].map(is_sent => Case { compression: 10_000, count: 864_000, run: 10, is_sent })
+  var cases = List<Case>()
+  for is_sent in [false, true] {
+    cases.push(Case { compression: 10_000, count: 864_000, run: 10, is_sent, is_weighted: false })
+    for compression in [1, 4, 20, 100, 10_000, Int.max_value()] {
+      for run in [1, 10, 100] {
+        for is_weighted in [false, true] {
+          cases.push(Case { compression, count: 100_000, run, is_sent, is_weighted })
+        }
+      }
+    }
+  }
+
   slow = cases.filter(case => not is_quick(case))
   for case in slow {
     Console.print("merging took over ten times as long as adding: {case}")
