@@ -12,7 +12,7 @@
 6. Input that's refused leaves the digest as it was.
 7. A centroid calls itself exact only if all its numbers are equal.
 8. The share below a value never falls as the value rises.
-9. A digest stays small through adds and merges: its size grows only with the logarithm of its weight.
+9. A digest stays small through adds and merges, however small those are: its size grows only with the logarithm of its weight. Its answers take in all that it has received.
 10. The true answer, from all the numbers received, is within its bounds, whatever the order of adds, merges, shrinks and saves. Only a share or an average may miss, and only by rounding in its last digits, however small or many the numbers are. So "met" and "missed" are never wrong.
 11. Every estimate is within its own bounds.
 12. Neither bound of a percentile, a share or a count ever falls as the percent or the value rises.
@@ -35,6 +35,7 @@
 - For the tiniest floats, an average's bounds miss by at most two steps between floats. So does the average itself, if nothing has merged.
 - The mean of a range with no width is the percentile there, so `top_mean(0)` is the maximum.
 - A number that's heavier than the size limit stays as one exact centroid, and is never split.
+- Merging small digests takes at most about ten times as long as adding their numbers, even if they were saved. A merge puts off its fold while what's waiting is under an eighth of the digest's centroids.
 - A merge keeps the compression of the digest that's merged into.
 - A shrink to fewer than 2 centroids is refused, even if the digest is empty. Otherwise a digest that lists few enough is left just as it is, with its compression and its buffer.
 - Any other shrink merges the centroids that the digest lists, once, at the highest compression that leaves few enough. The digest keeps that compression, and not the number, so it may grow again.

@@ -105,6 +105,8 @@ The mean doesn't drift, even if the numbers differ only in their last few digits
 
 **If all the numbers are below 1e-290 in size, merged estimates can be rougher than that,** since no float is small enough for those extra digits. An average's bounds still miss the truth by no more than a step or two between floats, however many numbers there are. While nothing has merged, the average itself is as close.
 
+A digest that's small beside the one that it's merged into waits in the same buffer as added numbers do, and every answer takes that in. So merging digests of 10 numbers took 2 to 4 times as long as adding their numbers, at any compression.
+
 The number of centroids grows with the logarithm of the weight. A billion numbers made about 2,200, at 48 bytes each. Each takes about 30 bytes when it's written as bytes, 110 as JSON, and 120 in a summary. On one machine, bench/main.stet took about 60 ns to add a number and 50 µs for a merge, which is about 1.2 times as long as without ranges. Making a summary took 100 µs, which is about three times as long. A percentile took 50 ns, and its bounds 100 ns. Shrinking took 0.1 ms for a default digest of 1,200 centroids, and up to 2.6 ms for 5,000 at the highest compression.
 
 ## What's proved
@@ -117,7 +119,7 @@ Of a digest, through any adds, merges and shrinks, and for the compression that 
 - A centroid that isn't exact is within the size limit at its rank. Exact ones never have more weight at a value than was received there.
 - Neighbors merge only when the size limit allows it, even if they're equal.
 - The rarest numbers keep their values, in the digest and in its summary. That's the lowest and the highest 100 at compression 100, but only 7 at each end after a shrink to compression 7. A number counts as many times as its weight.
-- It stays small. No neighbors are left that could have merged, so there are at most `2 * (compression + 1)` centroids for each bit of the weight. By default that's 6,060 for a billion numbers. The numbers that are still waiting in its buffer are fewer than that limit or 2,048, whichever is larger.
+- It stays small. No neighbors are left that could have merged, so there are at most `2 * (compression + 1)` centroids for each bit of the weight. By default that's 6,060 for a billion numbers. The numbers and merged-in centroids that are still waiting in its buffer are fewer than that limit or 2,048, whichever is larger.
 - Taken together, ranges are never too narrow. The weight received below any value is at least that of the centroids that are wholly below it, and at most that of those that reach below it. When two centroids merge, the range is exactly from the lower of their lows to the higher of their highs.
 - A shrink that succeeds leaves no more centroids than was asked for, and a second one to the same number changes nothing. A digest that had few enough is unchanged. Otherwise, every higher compression would have left too many.
 - `add`, `merge` and `shrink` fail in just the cases listed under Calls, and then change nothing.
@@ -151,6 +153,7 @@ These are compared with a model that keeps every number, or with worked examples
 - That a merged centroid has the right mean, and that the digest still calls one exact if all its numbers are equal.
 - That the true average is within its bounds, apart from rounding, however small the numbers are.
 - That a centroid's range is exactly that of its own numbers after many merges, and that the bounds of a percentile, a share or an average are no wider than the ranges make them.
+- That small merges take at most ten times as long as adding their numbers, which test/small_merges.stet times.
 - Just which neighbors a shrink merges. How many are left is proved, and so is the size limit.
 - That what earlier versions wrote gives the same estimates.
 - That the JSON or the bytes decode to the centroids that were written.

@@ -179,6 +179,7 @@ pub fn highest_compression(
 // Sorting is most of the cost of adding a number, and it's faster by an integer key.
 pub fn sorted_by_mean(items: [Centroid]) -> List<Centroid> {
   claim in_order(result) and is_permutation(result, items)
+  claim keeps_ties(result, items, (a, b) => a.mean < b.mean)
 
   var out = copy items
   out.sort_by_int(item => order_key(item.mean))
@@ -389,7 +390,7 @@ pub proof fn ends_are_range(ordered: [Centroid], items: [Centroid], low: F64, hi
 }
 
 // Centroids that are all on one side of a border count in full from any value beyond it.
-proof fn all_on_one_side(items: [Centroid], border: Finite) {
+pub proof fn all_on_one_side(items: [Centroid], border: Finite) {
   claim if every item in items { item.mean <= border } {
     every value: Finite {
       if border <= value { weight_up_to(items, value) == weight_of(items) }

@@ -121,8 +121,11 @@ pub proof fn locate_rises(low: Finite, high: Finite, a: F64, b: F64) {
   }
 }
 
-// Returns an Int that sorts as the number does.
-pub fn order_key(value: Finite) -> Int { Int.wrap(value.ordered_bits() ^ (u64(1) << 63)) }
+// Returns an Int that sorts as the number does, so 0.0 and -0.0 tie.
+pub fn order_key(value: Finite) -> Int {
+  number = if value == 0.0 { 0.0 } else { value }
+  Int.wrap(number.ordered_bits() ^ (u64(1) << 63))
+}
 
 const largest = 1.7976931348623157e308
 

@@ -19,6 +19,7 @@ import ./saving { residues_are_ignored, restored, restores_saved, to_saved }
 import ./shrinking { compact_stays, size_at }
 import ./size { compact_is_short }
 import ./summary { summarize }
+import ./waiting { can_wait, ordered_can_wait, sorting_keeps_detail, wait_together }
 
 pub type PercentDigits = curve.PercentDigits
 
@@ -43,6 +44,10 @@ pub type HeldCentroid = centroids.Centroid
 
 // A fold visits every centroid, so it waits for at least as many numbers, and at least this many.
 const smallest_batch = 2048
+
+// A merge puts off its fold while there are this many times as many centroids as would be waiting.
+// It doesn't wait as long as an add, since each summary after it has to sort the buffer.
+const merge_ratio = 8
 
 pub type Problem =
   | not_finite
@@ -69,13 +74,13 @@ pub type Digest {
   pub readonly compression: Compression,
   pub readonly weight: Int,  // The total that was received.
   folded: List<HeldCentroid>,
-  buffer: List<HeldCentroid>,  // The numbers since the last fold, in the order that they came.
+  buffer: List<HeldCentroid>,  // What's come since the last fold, in the order that it came.
   lowest: F64,                 // These two are infinite while the digest is empty.
   highest: F64,
 }
   claim @weight == weight_of(@folded) + weight_of(@buffer)
   claim in_order(@folded) and keeps_detail(@folded, @compression)
-  claim every item in @buffer { item.is_exact }
+  claim can_wait(@buffer, @compression)
   claim if @weight == 0 {
     @lowest == F64.infinity() and @highest == -F64.infinity()
   } else {
@@ -144,7 +149,7 @@ pub fn Digest.merge(edit self, other: Digest) fails Problem {
       and @max() == max((old self).max() else high, high)
       and stands_for(@held(), (old self).held() + other.held(), @compression)
       and encloses(@held(), (old self).held() + other.held())
-      and @is_small()
+      and (@is_small() or (identical(@folded, old @folded) and @buffer.size < @folded.size))
   }
 
   claim merged_within_limit(@compacted(), (old self).held() + other.held(), @compression)
@@ -155,14 +160,23 @@ pub fn Digest.merge(edit self, other: Digest) fails Problem {
   @lowest = min(@lowest, other.lowest)
   @highest = max(@highest, other.highest)
   prove keeps_detail(other.folded, @compression)
-  @folded = interleave(@folded, other.folded)
+  is_due = @buffer.size + other.folded.size + other.buffer.size >= @folded.size / merge_ratio
+  if is_due {
+    @folded = interleave(@folded, other.folded)
+  } else {
+    proof ordered_can_wait(other.folded, @compression)
+    proof wait_together(@buffer, other.folded, @compression, @compression)
+    @buffer.extend(other.folded)
+  }
+
+  proof wait_together(@buffer, other.buffer, @compression, other.compression)
   @buffer.extend(other.buffer)
   prove is_inside(@folded, @lowest, @highest) and is_inside(@buffer, @lowest, @highest)
   prove has_range(@folded + @buffer, @lowest, @highest)
   proof order_is_ignored(@folded + @buffer, (old self).held() + other.held(), @compression)
   proof reordering_encloses(@folded + @buffer, (old self).held() + other.held())
   spec unfolded = @folded + @buffer
-  @fold()
+  if is_due { @fold() }
   proof enclosures_chain(@held(), unfolded, (old self).held() + other.held())
 }
 
@@ -281,7 +295,9 @@ fn Digest.compacted(self) -> List<HeldCentroid> {
     result[0].mean == @lowest and result[result.size - 1].mean == @highest
   }
 
-  items = interleave(@folded, sorted_by_mean(@buffer))
+  sorted = sorted_by_mean(@buffer)
+  proof sorting_keeps_detail(sorted, @buffer, @compression)
+  items = interleave(@folded, sorted)
   prove is_permutation(items, @folded + @buffer)
   proof ends_are_range(items, @folded + @buffer, @lowest, @highest)
   proof reordering_encloses(items, @held())

@@ -182,6 +182,27 @@ test "a coordinator stays small, however many digests it's sent" {
   expect all.weight == 10_000
 }
 
+test "a digest stays small, however many small merges it has had" {
+  is_sent = each(false, true)
+  var all = Digest.new()
+  for worker in 0..5000 {
+    part = digest_of(List.filled_by(10, i => F64(i * 5000 + worker)))
+    all.merge(if is_sent { json.decode<Digest>(json.encode(part)) } else { part })
+    expect all.folded.size < 1100 and all.buffer.size <= all.folded.size / 8
+  }
+}
+
+test "a blurred centroid that waits stays on the same side of a zero of the other sign" {
+  var all = json.decode<Digest>(json.encode(digest_of(List.filled_by(100, i => F64(-1 - i)))))
+  all.merge(json.decode<Digest>(json_of(100, [
+    ("-1", 500, true),
+    ("0", 10, false),
+    ("-0.0", 500, true),
+  ])))
+  expect all.buffer.size == 3
+  expect json.decode<Digest>(json.encode(all)).centroids() == all.centroids()
+}
+
 test "a digest stays small, however heavy it gets" {
   weight = each(1, 1_000_000, Int.max_value() / 10_000)
   var digest = Digest.new(10), rng = random.new(2)

@@ -19,6 +19,8 @@ fn ranges_of(digest: Digest) -> List<(F64, F64, F64, Int)> {
 
 fn between<T: Copy>(lower: T, upper: T) -> Bounds<T> { Bounds { lower, upper } }
 
+fn has(bounds: Bounds<F64>, truth: F64) -> Bool { bounds.lower <= truth <= bounds.upper }
+
 // Its two middle numbers merge.
 fn close_pair() -> Digest { digest_of([0.0, 49.0, 51.0, 100.0], 1) }
 
@@ -209,6 +211,19 @@ test "400 workers' digests bound the 99th percentile closely" {
   expect summary.percentile_bounds(99.99) == between(399_960.0, 399_960.0)
   expect [395_905.0, 396_000.0, 396_064.0].map(value => summary.judge(99, value))
     == [:missed, :unknown, :met]
+}
+
+test "a day of small digests merges into one that has all their numbers" {
+  trip = each(Trip.stays, Trip.by_bytes)
+  var day = Digest.new(10_000)
+  for run in List.filled_by(864_000, i => F64(1 + 7919 * i % 864_000)).chunks(10) {
+    day.merge(sent(digest_of(run, 10_000), trip))
+  }
+
+  summary = summary_of(day)
+  expect summary.weight == 864_000 and summary.min == 1.0 and summary.max == 864_000.0
+  expect has(summary.percentile_bounds(50), 432_000.0)
+  expect has(summary.percentile_bounds(99), 855_360.0)
 }
 
 fn one_to_six() -> Digest { digest_of([1.0, 2.0, 3.0, 4.0, 5.0, 6.0]) }

@@ -262,7 +262,7 @@ test "each centroid's range is exactly that of the numbers in it" (
   compression: Coarse,
   batches: [(List<(i8, Light)>, Trip)],
 ) {
-  var digest = Digest.new(compression), groups = List<Group>()
+  var digest = Digest.new(compression), folded = List<Group>(), waiting = List<Group>()
   for (batch, trip) in batches {
     samples = batch.map(((value, weight)) => Sample { value: F64(value), weight })
     added =
@@ -271,8 +271,17 @@ test "each centroid's range is exactly that of the numbers in it" (
     // A digest that's sent has merged its numbers, and one that stays still has them in its buffer.
     worker = sent(digest_of(samples, compression), trip)
     digest.merge(worker)
-    groups =
-      regrouped(groups + if trip is :stays { added } else { regrouped(added, worker) }, digest)
+    arrived = if trip is :stays { added } else { regrouped(added, worker) }
+
+    // A small merge waits for a later fold. One that doesn't wait passes the buffer in any tie.
+    is_due = waiting.size + arrived.size >= folded.size / 8
+    waiting = if is_due and trip is not :stays { arrived + waiting } else { waiting + arrived }
+    groups = regrouped(folded + waiting, digest)
+    if is_due {
+      folded = groups
+      waiting = []
+    }
+
     for at, centroid in digest.centroids() {
       expect groups[at].numbers.min() == centroid.low and groups[at].numbers.max() == centroid.high
     }
@@ -368,6 +377,39 @@ test "bounds hold through ties and overlaps, at any weight, and if some senders 
   check_bounds(digest, model_of(received), percents, List.filled_by(29, i => F64(i - 14) / 2.0))
 }
 
+// A reader checks the size limit, so each trip shows that what was waiting has kept to it.
+test "answers take in every small merge, even of blurred centroids that tie with others" (
+  compression: Coarse,
+  batches: [(List<(Few, Bool)>, Trip)],
+) {
+  var received = List.filled_by(1000, i => Sample { value: F64(i % 50), weight: 1 })
+  var digest = sent(digest_of(received, 8 * compression), :by_bytes)
+  for (batch, trip) in batches {
+    var worker = Digest.new(8 * compression)
+    for (value, is_heavy) in batch {
+      // Half of the numbers are zeros, of either sign.
+      sample = Sample {
+        value: F64(value) * F64(value.abs() % 2),
+        weight: if is_heavy { 1_000_000 } else { 1 },
+      }
+
+      worker = sent(worker, trip)
+      worker.add(sample.value, sample.weight)
+      received.push(sample)
+    }
+
+    digest.merge(sent(worker, trip))
+    expect sent(digest, :by_bytes).centroids() == digest.centroids()
+  }
+
+  var relay = Digest.new(each(compression, 8 * compression))
+  relay.merge(digest)
+  for result in [digest, sent(relay, :by_bytes)] {
+    expect result.weight == received.sum(sample => sample.weight)
+    check_bounds(result, model_of(received), [1, 25, 99], [])
+  }
+}
+
 test "a digest shrinks to each size as the model does, and its bounds still hold" (
   compression: Coarse,
   pairs: [(i8, Light)],
@@ -408,7 +450,7 @@ test "estimates are close, from one digest or from many merged" {
   shape = each(Shape.all)
   samples = samples_of(shape, 40_000)
   var digest = Digest.new()
-  for part in samples.chunks(each(40_000, 1000)) { digest.merge(digest_of(part)) }
+  for part in samples.chunks(each(40_000, 1000, 10)) { digest.merge(digest_of(part)) }
   summary = summary_of(digest)
   model = model_of(samples)
 
