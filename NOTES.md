@@ -1,7 +1,7 @@
 # Notes
 
 ## Open questions
-- **What should a shrink do if even compression 1 leaves too many centroids?** The ticket allows any number from 2 up, but the numbers 1 to 6 keep 4 centroids at compression 1, and there's no lower one. Going further would merge past the size limit (rule 4), and stopping there would leave more than was asked for (rule 13). So for now that shrink fails, and changes nothing.
+None.
 
 ## Rules that must always hold
 1. No weight is lost or made up: the centroids add up to exactly what was received.
@@ -19,6 +19,7 @@
 13. A digest that has just been shrunk has no more centroids than was asked for, and the same weight.
 14. Shrinking it again to the same number changes nothing.
 15. The mean doesn't drift as numbers pile up, however far from zero they are, and whatever the compression. It's within 0.25% of their range, or two steps between floats if that's more, and one more step for each trip through a saved form. Only merged numbers that are all below 1e-290 in size may be rougher.
+16. A shrink that even compression 1 can't fit fails, and changes nothing.
 
 ## Other rules
 - A weight is a whole number, so a caller with fractions has to scale them first.
@@ -39,6 +40,6 @@
 - A merge keeps the compression of the digest that's merged into.
 - A shrink to fewer than 2 centroids is refused, even if the digest is empty. Otherwise a digest that lists few enough is left just as it is, with its compression and its buffer.
 - Any other shrink merges the centroids that the digest lists, once, at the highest compression that leaves few enough. The digest keeps that compression, and not the number, so it may grow again.
-- Asking a digest for a summary or its centroids doesn't change it. One that's written and read back has had its buffer folded, so its later estimates and bounds can differ slightly from the original's.
+- Asking a digest for a summary or its centroids doesn't change it. One that's written and read back has had its buffer folded, so its later estimates and bounds can differ from the original's. If the data has a wide gap, its later bounds can be far wider.
 - A centroid of weight 1 from outside is answered for as an exact one, however it's marked.
 - 0.0 and -0.0 count as the same number.

@@ -59,6 +59,16 @@ A percent is a decimal from 0 to 100 with up to 12 places. Write a literal such 
 
 A Digest can be written and read with `json` or `bytes`, and both keep its ranges. The reader refuses a range that has only one end, leaves out its centroid's mean, reaches past the minimum or the maximum, or has any width though its centroid is exact or weighs 1.
 
+**Saving can make later bounds far wider, if the data has a wide gap.** Writing a digest merges the numbers in its buffer, and a centroid that straddles the gap passes its range on to all that it later merges with. Say that 400 workers each have two peaks, one at 1 and one that differs from worker to worker. With a true median of 199:
+
+| The workers' digests | The median's bounds | Is 80% at or below 50? Only 33% is |
+|-|-|-|
+| Default, and written and read back | 1 to 239 | `:unknown` |
+| Default, and merged without being written | 196 to 200 | `:missed` |
+| Compression 1,000, and written and read back | 196 to 200 | `:missed` |
+
+All of those bounds are true. To keep them narrow, give the workers a higher compression than the digest that they're merged into, as in `Digest.new(1000)`. That makes what they send larger.
+
 What earlier versions wrote still opens, and gives the same estimates. It has no ranges, so each blurred centroid is taken to reach from that digest's minimum to its maximum. **Old saved digests make bounds wide:** outside the rarest numbers they cover nearly that whole range, and most targets there are unknown. Those centroids keep their ranges through merges and saves, and pass them on to any that they merge with.
 
 Earlier versions can't read the new bytes. They can read the new JSON, but they drop its ranges.
@@ -73,9 +83,9 @@ hour.shrink(200)
 
 One that lists no more than that is left just as it is. Otherwise its centroids merge in the usual way, at the highest compression that leaves few enough. From then on it's an ordinary digest of that compression, which `hour.compression` gives. The number isn't remembered, so later adds and merges may grow it again.
 
-**A very small number can be out of reach.** No compression is lower than 1, and that left 14 centroids of a thousand numbers, 25 of 400,000 and 39 of a billion. A shrink to fewer than it leaves fails with `:cannot_fit`, and changes nothing.
+**A very small number can be out of reach.** No compression is lower than 1, and that left 14 centroids of a thousand numbers, 25 of 400,000 and 39 of a billion. A shrink to fewer than it leaves fails with `:cannot_fit`, and changes nothing. **A number that fitted once can stop fitting as the digest grows,** so be ready for that failure each time. With `shrink(25)` after every 1,000 numbers, the first one came at 36,000.
 
-**Shrinking widens bounds, for good.** Halving the centroids roughly doubles their width, and fewer of the rarest numbers stay exact. For the numbers 1 to 400,000, from 400 workers:
+**Shrinking widens bounds, for good.** Where the data has no wide gap, halving the centroids roughly doubles their width. Fewer of the rarest numbers stay exact. For the numbers 1 to 400,000, from 400 workers:
 
 | Shrunk to | Compression | Centroids | As bytes | The median's bounds | The 99th percentile's bounds |
 |-|-|-|-|-|-|
@@ -83,6 +93,8 @@ One that lists no more than that is left just as it is. Otherwise its centroids 
 | 200 | 15 | 194 | 5.8 KB | 174,219 to 210,509 | 395,748 to 396,313 |
 | 100 | 7 | 99 | 3.0 KB | 176,097 to 236,914 | 395,635 to 396,697 |
 | 50 | 2 | 38 | 1.2 KB | 112,745 to 239,537 | 394,526 to 397,331 |
+
+**Near a wide gap, a shrink can move an estimate and its bounds by as much as the whole gap.** Of 400,000 numbers, 0.8% were 30,000 and the rest from 1 to 200. The 99th percentile and both its bounds were 200, even after `shrink(100)`. After `shrink(50)` it was 7,084, with bounds of 200 and 30,000. So shrink a copy first, and look at the bounds of the answers that you need. If they're too wide, keep more centroids, or take those answers before you shrink.
 
 Digests that were shrunk to the same number can have different compressions, and a merge refuses one that's lower than its own. So merge them into a new digest that has the lowest:
 
@@ -97,9 +109,9 @@ A merged centroid weighs at most `2 * min(weight below it, weight above it) / co
 
 On the test streams, at the default compression and from the 0.1st percentile to the 99.9th, the rank is off by less than 3% of its distance to the nearer end, so the 99th is between the true 98.97th and 99.03rd. As with any t-digest, that isn't guaranteed for every order of arrival. It reached 5% for thousands of small digests that were merged in pairs, and from 20% to 100% for numbers that closed in on zero from both sides, over hundreds of powers of ten.
 
-Where the data has a wide gap, a centroid can straddle it or be spread into it. A percentile there can be a value that never occurred, and a trimmed mean that's cut there can be far off, so trim well clear of outliers. The bounds show when that's happened.
+Where the data has a wide gap, a centroid can straddle it or be spread into it. A percentile there can be a value that never occurred, and a trimmed mean that's cut there can be far off, so trim well clear of outliers. The bounds show when that's happened. Saving and shrinking can each make it much worse, as their sections say.
 
-Bounds typically span 4% to 10% of the distance to the nearer end, in rank. For 400,000 numbers in random order, the median's ran from about the true 48th percentile to the 51st, and the 99th's from the 98.97th to the 99.02nd. They're narrower for sorted numbers. For numbers that closed in from both sides, the 99th's reached the 99.2nd.
+Where there's no such gap, bounds typically span 4% to 10% of the distance to the nearer end, in rank. For 400,000 numbers in random order, the median's ran from about the true 48th percentile to the 51st, and the 99th's from the 98.97th to the 99.02nd. They're narrower for sorted numbers. For numbers that closed in from both sides, the 99th's reached the 99.2nd.
 
 The mean doesn't drift, even if the numbers differ only in their last few digits, as timestamps can. At any compression, and through any adds, merges and shrinks, it's within 0.25% of their range, or two steps between floats of their size if that's more. Percentiles are about as close as they are near zero. A digest keeps extra digits of each centroid's mean for this. Those aren't listed or saved, so each trip through JSON or bytes may cost one more step.
 

@@ -3,7 +3,7 @@
 import bytes
 import codec
 import json
-import tdigest { Bounds, Compression, Digest }
+import tdigest { Bounds, Compression, Digest, Summary }
 import ./helpers { Trip, sent, summary_of }
 
 fn digest_of(values: [F64], compression: Compression = 100) -> Digest {
@@ -322,4 +322,36 @@ test "400 workers' digests have wider bounds, the further they're shrunk" {
     expect digest.compression == compression and digest.centroids().size == size
     expect summary_of(digest).percentile_bounds(99) == bounds
   }
+}
+
+// 400 workers send a peak at 1, and a second one of their own.
+fn two_peaks(compression: Compression, trip: Trip) -> Summary {
+  var all = Digest.new()
+  for k in 0..400 {
+    values = List.filled_by(1000, i => if i % 3 == 0 { 1.0 } else { F64(100 + k) })
+    all.merge(sent(digest_of(values, compression), trip))
+  }
+
+  summary_of(all)
+}
+
+test "bounds across a wide gap are true, and narrow if the workers have a higher compression" {
+  trip = each(Trip.by_json, Trip.by_bytes)
+  (usual, finer) = (two_peaks(100, trip), two_peaks(1000, trip))
+  expect has(usual.percentile_bounds(50), 199.0) and usual.judge(80, 50.0) != :met
+
+  median = finer.percentile_bounds(50)
+  expect has(median, 199.0) and median.upper - median.lower <= 20.0
+  expect finer.judge(80, 50.0) == :missed
+}
+
+test "a shrink that blurs outliers into a percentile keeps its bounds true" {
+  values =
+    List.filled_by(400_000, i => if i % 125 == 0 { 30_000.0 } else { F64(1 + 7919 * i % 200) })
+  before = shrunk(digest_of(values), 50)
+  expect has(summary_of(before).percentile_bounds(99), 200.0)
+
+  var digest = copy before
+  expect digest.shrink(2) fails :cannot_fit
+  expect digest == before
 }
