@@ -99,8 +99,6 @@ pub proof fn residues_are_ignored(back: [Centroid], items: [Centroid], compressi
   claim if in_order(items) { in_order(back) }
   claim if keeps_detail(items, compression) { keeps_detail(back, compression) }
   claim if is_compact(items, compression) { is_compact(back, compression) }
-
-  prove every at in 0..=items.size { weight_of(back[..at]) == weight_of(items[..at]) }
 }
 
 pub proof fn restores_saved(items: [Centroid], saved: [SavedCentroid]) {

@@ -52,7 +52,6 @@ pub proof fn sorting_keeps_detail(out: [Centroid], items: [Centroid], compressio
     out[at].is_exact or fits_at(out, at, weight_of(out), compression)
   } by {
     sides_stay(out, items, order, at)
-    prove out[at].is_exact or has_room(items, order[at], compression)
   }
 }
 
