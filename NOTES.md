@@ -31,7 +31,7 @@ None.
 - A question's bounds are its answers with every centroid's numbers all at its lowest, and all at its highest, the smaller first. They have the estimate's arguments, edges and refusals. Where rounding alone would leave an average's estimate outside them, they stretch to hold it.
 - The bounds of a count, which is the weight at or below a value, are exact whole numbers. The value may be infinite, but not NaN.
 - A target is met if the count's lower bound reaches its percent, missed if the upper bound doesn't, and otherwise unknown. That's exact at any weight, and 0% is always met.
-- A digest that was saved without ranges gives the estimates that it gave then. Its blurred centroids reach from its minimum to its maximum, and keep that range through later merges and saves.
+- A digest that was saved without ranges gives the estimates that it gave then, apart from averages that rounding used to spoil. Its blurred centroids reach from its minimum to its maximum, and keep that range through later merges and saves.
 - The reader refuses a range that has only one end, leaves out its centroid's mean, reaches past the digest's minimum or maximum, or has any width though its centroid is exact or weighs 1.
 - For the tiniest floats, an average's bounds miss by at most two steps between floats. So does the average itself, if nothing has merged.
 - The mean of a range with no width is the percentile there, so `top_mean(0)` is the maximum.

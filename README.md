@@ -69,9 +69,9 @@ A Digest can be written and read with `json` or `bytes`, and both keep its range
 
 All of those bounds are true. To keep them narrow, give the workers a higher compression than the digest that they're merged into, as in `Digest.new(1000)`. That makes what they send larger.
 
-What earlier versions wrote still opens, and gives the same estimates. It has no ranges, so each blurred centroid is taken to reach from that digest's minimum to its maximum. **Old saved digests make bounds wide:** outside the rarest numbers they cover nearly that whole range, and most targets there are unknown. Those centroids keep their ranges through merges and saves, and pass them on to any that they merge with.
+What versions from before ranges wrote still opens, and gives the same estimates, apart from averages that rounding used to spoil. It has no ranges, so each blurred centroid is taken to reach from that digest's minimum to its maximum. **Old saved digests make bounds wide:** outside the rarest numbers they cover nearly that whole range, and most targets there are unknown. Those centroids keep their ranges through merges and saves, and pass them on to any that they merge with.
 
-Earlier versions can't read the new bytes. They can read the new JSON, but they drop its ranges.
+Versions from before ranges can't read the new bytes. They can read the new JSON, but they drop its ranges.
 
 ## Shrinking
 
@@ -119,7 +119,7 @@ The mean doesn't drift, even if the numbers differ only in their last few digits
 
 A digest that's small beside the one that it's merged into waits in the same buffer as added numbers do, and every answer takes that in. So merging digests of 10 numbers took 2 to 4 times as long as adding their numbers, at any compression.
 
-The number of centroids grows with the logarithm of the weight. A billion numbers made about 2,200, at 48 bytes each. Each takes about 30 bytes when it's written as bytes, 110 as JSON, and 120 in a summary. On one machine, bench/main.stet took about 60 ns to add a number and 50 µs for a merge, which is about 1.2 times as long as without ranges. Making a summary took 100 µs, which is about three times as long. A percentile took 50 ns, and its bounds 100 ns. Shrinking took 0.1 ms for a default digest of 1,200 centroids, and up to 2.6 ms for 5,000 at the highest compression.
+The number of centroids grows with the logarithm of the weight. A billion numbers made about 2,200, at 48 bytes each. Each takes about 30 bytes when it's written as bytes, 110 as JSON, and 120 in a summary. On one machine, bench/main.stet took about 60 ns to add a number and 50 µs to merge a large digest. Making a summary took 100 µs. A percentile took 50 ns, and its bounds 100 ns. Shrinking took 0.1 ms for a default digest of 1,200 centroids, and up to 2.3 ms for 5,000 at the highest compression.
 
 ## What's proved
 
@@ -147,7 +147,7 @@ Of one summary, rounding errors included:
 - Every estimate is within its own bounds. Those of a percentile or an average are from the minimum to the maximum, and those of a share from 0 to 1. An average's bounds are stretched to hold its estimate. It's only tested that they stretch by no more than a rounding error.
 - Neither bound of a percentile, a share or a count ever falls as the percent or the value rises.
 
-A reader always accepts the centroids that a digest writes, and gets a digest with the same compression, centroids, ranges, weight, minimum and maximum. Turning them into JSON or bytes and back is only tested. A centroid that's read without a range gets the one described under Saving.
+A reader always accepts the centroids that a digest writes, and gets a digest with the same compression, centroids, ranges, weight, minimum and maximum. Turning them into JSON or bytes and back is only tested. The extra digits of their means aren't kept. A centroid that's read without a range gets the one described under Saving.
 
 The package's own code doesn't overflow or index out of range.
 
