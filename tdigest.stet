@@ -280,6 +280,9 @@ pub fn Digest.centroids(self) -> List<Centroid> {
 }
 
 fn to_listed(item: HeldCentroid) -> Centroid {
+  claim result.mean == item.mean and result.low == item.low and result.high == item.high
+  claim result.weight == item.weight and result.is_exact == item.is_exact
+
   HeldCentroid { mean, weight, is_exact, low, high, residue: _ } = item
   Centroid { mean, weight, is_exact, low, high }
 }
