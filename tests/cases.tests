@@ -3,7 +3,7 @@
 import bytes
 import codec
 import json
-import tdigest { Bounds, Compression, Digest, Summary }
+import tdigest { Bounds, Compression, Digest, Problem, Summary }
 import ./helpers { Trip, sent, summary_of }
 
 fn digest_of(values: [F64], compression: Compression = 100) -> Digest {
@@ -314,13 +314,15 @@ test "a shrink keeps the wide ranges of a digest that was saved with none" {
 test "400 workers' digests have wider bounds, the further they're shrunk" {
   all = from_workers()
   expect all.centroids().size == 1159
-  for (most, compression, size, bounds) in [
-    (200, 15, 194, between(395_748.0, 396_313.0)),
-    (100, 7, 99, between(395_635.0, 396_697.0)),
+  for (most, compression, size, median, tail) in [
+    (200, 15, 194, between(174_219.0, 210_509.0), between(395_748.0, 396_313.0)),
+    (100, 7, 99, between(176_097.0, 236_914.0), between(395_635.0, 396_697.0)),
+    (50, 2, 38, between(112_745.0, 239_537.0), between(394_526.0, 397_331.0)),
   ] {
     digest = shrunk(all, most)
     expect digest.compression == compression and digest.centroids().size == size
-    expect summary_of(digest).percentile_bounds(99) == bounds
+    summary = summary_of(digest)
+    expect summary.percentile_bounds(50) == median and summary.percentile_bounds(99) == tail
   }
 }
 
@@ -354,4 +356,105 @@ test "a shrink that blurs outliers into a percentile keeps its bounds true" {
   var digest = copy before
   expect digest.shrink(2) fails :cannot_fit
   expect digest == before
+}
+
+test "a digest is written as exactly these bytes, which are refused if they're cut short" {
+  written = bytes.encode(close_pair())
+  expect written.size == 105
+  expect codec.base64(written)
+    == "gimaLs2jBdAlPigghIq3Gc7iAAAAAAAAAAAB4gAAAAAAAAAA4gAAAAAAAAAAAeIAAAAAAIBIQADiAAAAAACA"
+      + "SUDiAAAAAAAASUAC4gAAAAAAAFlAAeIAAAAAAABZQOIAAAAAAABZQAEB"
+
+  back = bytes.try_decode<Digest>(written) else panic("it was just written")
+  expect back.centroids().size == 3 and back.centroids() == close_pair().centroids()
+  for size in 0..written.size { expect bytes.try_decode<Digest>(written[..size]) is none }
+}
+
+test "a digest takes in a copy of itself" {
+  var digest = digest_of([1.0, 2.0, 3.0, 4.0, 5.0, 6.0], 2)
+  digest.merge(copy digest)
+  expect ranges_of(digest) == [
+    (1.0, 1.0, 1.0, 1),
+    (1.0, 1.0, 1.0, 1),
+    (2.0, 2.0, 2.0, 2),
+    (3.0, 3.5, 4.0, 4),
+    (5.0, 5.0, 5.0, 2),
+    (6.0, 6.0, 6.0, 1),
+    (6.0, 6.0, 6.0, 1),
+  ]
+  expect digest.centroids().map(each => each.is_exact)
+    == [true, true, true, false, true, true, true]
+
+  summary = summary_of(digest)
+  expect summary.mean() == 3.5 and summary.percentile_bounds(50) == between(3.0, 4.0)
+}
+
+// The numbers 1 to 100, after a small merge that has put a heavy number on each side of them.
+fn between_heavy_ends() -> Digest {
+  var small = Digest.new()
+  for (value, weight) in [(-5.0, 500), (10.0, 1), (20.0, 1), (200.0, 500)] {
+    small.add(value, weight)
+  }
+
+  var digest = sent(digest_of(List.filled_by(100, i => F64(i + 1))), :by_bytes)
+  digest.merge(sent(small, :by_bytes))
+  digest
+}
+
+test "a small merge of heavy ends lets the numbers between them merge" {
+  digest = between_heavy_ends()
+  expect digest.weight == 1102 and digest.min() == -5.0 and digest.max() == 200.0
+  expect digest.centroids().size == 13
+
+  summary = summary_of(digest)
+  expect summary.count_bounds(15.0) == between(510, 520)
+  expect summary.percentile_bounds(50) == between(49.0, 58.0)
+}
+
+test "a shrink takes in a small merge that's still waiting" {
+  digest = shrunk(between_heavy_ends(), 5)
+  expect digest.compression == 26
+  expect digest.centroids().map(each => (each.weight, each.low, each.high)) == [
+    (500, -5.0, -5.0),
+    (30, 1.0, 28.0),
+    (40, 29.0, 68.0),
+    (32, 69.0, 100.0),
+    (500, 200.0, 200.0),
+  ]
+  expect summary_of(digest).percentile_bounds(50) == between(29.0, 68.0)
+}
+
+test "a NaN is refused as not finite, whatever its weight" {
+  var digest = Digest.new()
+  expect digest.add(F64.nan(), each(1, 0, -1)) fails :not_finite
+}
+
+test "a full digest still takes a number that has no weight" {
+  var digest = Digest.new()
+  digest.add(1.0, Int.max_value())
+  expect digest.add(2.0, 0) succeeds
+  expect digest.max() == 1.0
+}
+
+test "a digest that's both too coarse and too heavy is refused as too coarse" {
+  var digest = Digest.new()
+  digest.add(1.0, Int.max_value())
+  expect digest.merge(digest_of([2.0], 99)) fails :too_coarse
+}
+
+test "each problem is shown as a sentence" {
+  expect "{Problem.not_finite}" == "a digest can't hold a NaN or an infinity"
+  expect "{Problem.negative_weight}" == "a weight can't be negative"
+  expect "{Problem.too_heavy}" == "a digest's total weight can't be over 9223372036854775807"
+  expect "{Problem.too_coarse}" == "a digest can't take in one that has a lower compression"
+  expect "{Problem.fewer_than_two}" == "a digest can't be shrunk to fewer than 2 centroids"
+  expect "{Problem.cannot_fit}"
+    == "even a compression of 1 leaves more centroids than were asked for"
+}
+
+test "zeros of either sign count as the same number" {
+  summary = summary_of(digest_of([-1.0, 0.0, -0.0, 1.0]))
+  zero = each(0.0, -0.0)
+  expect summary.share_below(zero) == 0.25 and summary.count_bounds(zero) == between(3, 3)
+  expect summary.judge(75, zero) == :met
 }
