@@ -1,5 +1,3 @@
-fn exact(mean: Finite, weight: Weight = 1) -> Centroid { point(mean, weight) }
-
 fn compressed(items: [Centroid], compression: Compression) -> List<Centroid> {
   compress(items, items.sum(item => item.weight), compression)
 }
@@ -11,19 +9,19 @@ test "the limit is set by the nearer end" {
 }
 
 test "centroids are big in the middle and tiny at the ends" {
-  items = List.filled_by(30, i => exact(F64(i)))
+  items = List.filled_by(30, i => point(F64(i)))
   expect compressed(items, 2).map(each => each.weight) == [1, 1, 2, 4, 8, 7, 3, 2, 1, 1]
 }
 
 test "a merged centroid has the weighted mean, and is exact only if its numbers are equal" {
-  low = exact(-9.0, 10)
-  high = exact(9.0, 10)
+  low = point(-9.0, 10)
+  high = point(9.0, 10)
   mixed = Centroid { mean: 2.0, weight: 4, is_exact: false, low: 1.0, high: 5.0 }
-  expect compressed([low, exact(1.0, 3), exact(5.0), high], 2) == [low, mixed, high]
-  expect compressed([low, exact(1.0, 3), exact(1.0), high], 2) == [low, exact(1.0, 4), high]
+  expect compressed([low, point(1.0, 3), point(5.0), high], 2) == [low, mixed, high]
+  expect compressed([low, point(1.0, 3), point(1.0), high], 2) == [low, point(1.0, 4), high]
 
   // Equal means aren't enough, whichever side the blurred centroid is on.
-  for pair in [[mixed, exact(2.0)], [exact(2.0), mixed], [mixed, mixed]] {
+  for pair in [[mixed, point(2.0)], [point(2.0), mixed], [mixed, mixed]] {
     blurred = Centroid { ..mixed, weight: pair[0].weight + pair[1].weight }
     expect compressed([low, pair[0], pair[1], high], 2) == [low, blurred, high]
   }
@@ -32,13 +30,13 @@ test "a merged centroid has the weighted mean, and is exact only if its numbers 
 test "a merged centroid reaches as far as either of its parts did" {
   wide = Centroid { mean: each(1.0, 3.0), weight: 2, is_exact: false, low: -5.0, high: 7.0 }
   narrow = Centroid { mean: 2.0, weight: 2, is_exact: false, low: 1.5, high: 2.5 }
-  items = sorted_by_mean([exact(-9.0, 10), wide, narrow, exact(9.0, 10)])
+  items = sorted_by_mean([point(-9.0, 10), wide, narrow, point(9.0, 10)])
   expect compressed(items, 2).map(each => (each.low, each.high))
     == [(-9.0, -9.0), (-5.0, 7.0), (9.0, 9.0)]
 }
 
 test "a number that's heavier than the limit stays whole and alone" {
-  items = [exact(0.0, 5), exact(1.0), exact(2.0, 1000), exact(3.0), exact(4.0, 5)]
+  items = [point(0.0, 5), point(1.0), point(2.0, 1000), point(3.0), point(4.0, 5)]
   expect compressed(items, 2) == items
 }
 
@@ -60,11 +58,11 @@ test "a residue settles a tie between means, unless it may be a rounding error" 
   }
 
   (under, over) = (Centroid { ..stamps, residue: -0.1 }, Centroid { ..stamps, residue: 0.1 })
-  expect interleave([over], [exact(1.7e15)]) == [exact(1.7e15), over]
-  expect interleave([exact(1.7e15)], [under]) == [under, exact(1.7e15)]
+  expect interleave([over], [point(1.7e15)]) == [point(1.7e15), over]
+  expect interleave([point(1.7e15)], [under]) == [under, point(1.7e15)]
 
   small = Centroid { ..stamps, mean: 1.0, low: 0.0, high: 2.0, residue: 1e-16 }
-  expect interleave([small], [exact(1.0)]) == [small, exact(1.0)]
+  expect interleave([small], [point(1.0)]) == [small, point(1.0)]
 }
 
 test "sorting by the integer key puts the means in order" (items: [Centroid]) {

@@ -1,9 +1,6 @@
 import math
-import ./centroids { point }
 import ./curve { PercentDigits }
 import ./floats { Finite }
-
-fn exact(mean: Finite, weight: Int = 1) -> Centroid { point(mean, weight) }
 
 // A blurred centroid whose range says nothing, unless it's a single number.
 fn mixed(mean: Finite, weight: Int) -> Centroid {
@@ -12,7 +9,7 @@ fn mixed(mean: Finite, weight: Int) -> Centroid {
 }
 
 // Cuts the ranges back to the minimum and the maximum, as in a digest that was saved without them.
-fn summary_of(items: [Centroid]) -> Summary {
+fn summarize_clipped(items: [Centroid]) -> Summary {
   (lowest, highest) = (items[0].mean, items[items.size - 1].mean)
   summarize(items.map(each => Centroid {
     ..each,
@@ -25,12 +22,12 @@ fn summary_of(items: [Centroid]) -> Summary {
 fn counting(count: Size) -> Summary {
   require count >= 1
 
-  summarize(List.filled_by(count, i => exact(F64(i + 1))))
+  summarize(List.filled_by(count, i => point(F64(i + 1))))
 }
 
 // The middle centroids are spread over 0 to 20 and 20 to 80, at ranks 10 to 30 and 30 to 90.
 fn ramp() -> Summary {
-  summary_of([exact(0.0, 10), mixed(10.0, 20), mixed(50.0, 60), exact(500.0, 10)])
+  summarize_clipped([point(0.0, 10), mixed(10.0, 20), mixed(50.0, 60), point(500.0, 10)])
 }
 
 test "a percentile of exact numbers is the one at the nearest rank" {
@@ -43,7 +40,7 @@ test "a percentile of exact numbers is the one at the nearest rank" {
 }
 
 test "a heavy number isn't smeared toward its neighbor" {
-  summary = summarize([exact(0.0, 1000), exact(100.0, 1000)])
+  summary = summarize([point(0.0, 1000), point(100.0, 1000)])
   expect summary.percentile(50) == 0.0 and summary.percentile(50.001) == 100.0
 }
 
@@ -54,13 +51,13 @@ test "a merged centroid is spread evenly about its mean, and not toward a far ou
 
 test "a merged centroid is spread no further than the nearer end of its range" {
   (low, high) = each((40.0, 90.0), (10.0, 60.0))
-  summary = summarize([exact(0.0), Centroid { ..mixed(50.0, 8), low, high }, exact(100.0)])
+  summary = summarize([point(0.0), Centroid { ..mixed(50.0, 8), low, high }, point(100.0)])
   percents: List<Percent> = [30, 50, 90]
   expect percents.map(p => summary.percentile(p)) == [45.0, 50.0, 60.0]
 }
 
 test "the rarest number is found beside the heaviest" {
-  summary = summarize([exact(-1.0), exact(0.0, Int.max_value() - 2), exact(1.0)])
+  summary = summarize([point(-1.0), point(0.0, Int.max_value() - 2), point(1.0)])
   expect summary.percentile(0) == -1.0 and summary.percentile(100) == 1.0
   expect summary.percentile(99.999999999999) == 0.0
 }
@@ -100,17 +97,17 @@ test "a whole centroid counts as its mean, and part of one as that part of its l
 
 test "a mean doesn't overflow, or lose a small number between large ones" {
   largest = F64.max_value()
-  expect summarize([exact(largest, 1000), exact(largest, 7)]).mean() == largest
-  expect summarize([exact(-largest, 5), exact(11.0), exact(largest, 5)]).mean() == 1.0
+  expect summarize([point(largest, 1000), point(largest, 7)]).mean() == largest
+  expect summarize([point(-largest, 5), point(11.0), point(largest, 5)]).mean() == 1.0
 }
 
 test "heavy gains and losses that cancel have a mean of 0" {
-  expect summarize([exact(-1e9, 3 * 592_393_956), exact(3e9, 592_393_956)]).mean() == 0.0
+  expect summarize([point(-1e9, 3 * 592_393_956), point(3e9, 592_393_956)]).mean() == 0.0
 }
 
 test "a centroid can spread over every float" {
   largest = F64.max_value()
-  summary = summarize([exact(-largest, 25), mixed(0.0, 50), exact(largest, 25)])
+  summary = summarize([point(-largest, 25), mixed(0.0, 50), point(largest, 25)])
   expect summary.percentile(50) == 0.0 and summary.share_below(0.0) == 0.5
   expect summary.mean() == 0.0 and (summary.trimmed_mean(50, 75) / largest).is_near(0.5, 1e-15)
 }
@@ -122,10 +119,10 @@ fn summary_of_any(parts: [(Finite, u64, u8, Bool)]) -> (Summary, List<Centroid>)
   items = parts
     .map(((mean, size, shift, is_exact)) => {
       weight = max(Int(size >> (1 + shift % 63)) / parts.size, 1)
-      if is_exact { exact(mean, weight) } else { mixed(mean, weight) }
+      if is_exact { point(mean, weight) } else { mixed(mean, weight) }
     })
     .sorted_by(each => each.mean)
-  (summary_of(items), items)
+  (summarize_clipped(items), items)
 }
 
 // The clamp in trimmed_mean would hide a sum that overflowed, so this also says what a mean is.
@@ -150,12 +147,12 @@ test "the mean of whole centroids comes from their means, and not from their nei
   parts: [(Finite, Bool); 5],
 ) {
   items = parts
-    .map(((mean, is_exact)) => if is_exact { exact(mean, 20) } else { mixed(mean, 20) })
+    .map(((mean, is_exact)) => if is_exact { point(mean, 20) } else { mixed(mean, 20) })
     .sorted_by(each => each.mean)
   for to in 1..=5 {
     for from in 0..to {
-      alone = summarize(items[from..to].map(each => exact(each.mean))).mean()
-      found = summary_of(items).trimmed_mean(Percent(20 * from), Percent(20 * to))
+      alone = summarize(items[from..to].map(each => point(each.mean))).mean()
+      found = summarize_clipped(items).trimmed_mean(Percent(20 * from), Percent(20 * to))
       expect found.is_near(alone, alone.abs() * 1e-15 + 1e-323)
     }
   }
@@ -164,7 +161,7 @@ test "the mean of whole centroids comes from their means, and not from their nei
 test "the narrowest range and the widest have a mean, at the ends of the floats" {
   size = each(5e-324, 1.0, F64.max_value())
   weight = each(1, Int.max_value() / 2)
-  summary = summarize([exact(-size, weight), exact(size, weight)])
+  summary = summarize([point(-size, weight), point(size, weight)])
   expect summary.bottom_mean(0.000000000001) == -size and summary.top_mean(0.000000000001) == size
   expect summary.mean() == 0.0 and summary.trimmed_mean(49.999999999999, 50.000000000001) == 0.0
 }
@@ -183,7 +180,7 @@ test "for any floats, weights and ranges, only rounding parts a mean from its bo
 
   lowest = blurred.map(each => each.low).min() else return
   highest = blurred.map(each => each.high).max() else return
-  summary = summarize([exact(lowest)] + sorted_by_mean(blurred) + [exact(highest)])
+  summary = summarize([point(lowest)] + sorted_by_mean(blurred) + [point(highest)])
 
   (from, to) = (min(a, b), max(a, b))
   (low, high) =

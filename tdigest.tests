@@ -1,5 +1,5 @@
-import codec
 import random
+import ./tests/helpers { Trip, digest_of, from_old_bytes, sent, summary_of }
 
 type Order = rising | falling | shuffled
 
@@ -50,12 +50,6 @@ test "a long stream keeps its weight, its range and each of its rarest numbers" 
   }
 }
 
-fn digest_of(values: [F64], compression: Compression = 100) -> Digest {
-  var digest = Digest.new(compression)
-  for value in values { digest.add(value) }
-  digest
-}
-
 test "equal numbers merge no further than different ones" {
   count = each(30, 5000)
   same = digest_of(List.filled(count, 7.0), 2).centroids()
@@ -99,14 +93,14 @@ test "a summary is of the numbers so far" {
   var digest = Digest.new()
   expect digest.summary() is none
   for value in [3.0, 1.0, 2.0] { digest.add(value) }
-  snapshot = digest.summary() else panic("it isn't empty")
+  snapshot = summary_of(digest)
   digest.add(9.0, 10)
   expect snapshot.weight == 3 and snapshot.min == 1.0 and snapshot.max == 3.0
   expect snapshot.percentile(50) == 2.0 and digest.summary()?.percentile(50) == 9.0
 }
 
 test "outliers that are trimmed off don't wipe out the numbers between them" {
-  summary = digest_of([-1e18, 1.0, 3.0, 1e18], 1).summary() else panic("it isn't empty")
+  summary = summary_of(digest_of([-1e18, 1.0, 3.0, 1e18], 1))
   expect summary.trimmed_mean(25, 75) == 2.0 and summary.mean() == 1.0
 }
 
@@ -117,8 +111,7 @@ expect [-0.1, 100.1, 1e300, F64.nan()].all(value => to_percent(value) is none)
 test "a digest reads back from JSON and from bytes with the same centroids" {
   var digest = digest_of(List.filled_by(each(0, 1, 3000), i => F64(i).sqrt()), 20)
   if each(false, true) { digest.add(F64.max_value(), Int.max_value() - digest.weight) }
-  from_bytes = bytes.try_decode<Digest>(bytes.encode(digest)) else panic("it was just written")
-  for back in [json.decode<Digest>(json.encode(digest)), from_bytes] {
+  for back in [sent(digest, :by_json), sent(digest, :by_bytes)] {
     expect back.centroids() == digest.centroids() and back.compression == 20
     expect back.weight == digest.weight
       and back.min() == digest.min()
@@ -127,9 +120,7 @@ test "a digest reads back from JSON and from bytes with the same centroids" {
 }
 
 test "bytes that an earlier version wrote are read as they were" {
-  text =
-    "gimaLs2lAz4oircZzgHiAAAAAAAA8D8BAeIAAAAAAAAAQAEA4gAAAAAAAAxAAgHiAAAAAAAAFEABAeIAAAAAAAAYQAEC"
-  digest = bytes.try_decode<Digest>(codec.from_base64(text) else never) else panic("it's refused")
+  digest = from_old_bytes()
   expect digest.compression == 2
   expect digest.centroids().map(each => (each.mean, each.weight, each.is_exact))
     == [(1.0, 1, true), (2.0, 1, true), (3.5, 2, false), (5.0, 1, true), (6.0, 1, true)]
@@ -166,16 +157,16 @@ test "a digest that breaks a rule isn't read" {
 
 test "a single number from outside keeps its value, even if it isn't marked as exact" {
   text = json_of(100, [("0", 50, true), ("10", 1, false), ("1000", 51, true)])
-  summary = json.decode<Digest>(text).summary() else panic("it isn't empty")
+  summary = summary_of(json.decode<Digest>(text))
   expect summary.percentile(50) == 10.0 and summary.share_below(10.5) == 0.5
 }
 
 test "a coordinator stays small, however many digests it's sent" {
-  is_sent = each(false, true)  // A digest that was sent has no buffer.
+  trip = each(Trip.stays, Trip.by_json)  // A digest that was sent has no buffer.
   var all = Digest.new(10)
   for worker in 0..100 {
     part = digest_of(List.filled_by(100, i => F64(i * 100 + worker)), 10)
-    all.merge(if is_sent { json.decode<Digest>(json.encode(part)) } else { part })
+    all.merge(sent(part, trip))
     expect all.folded.size + all.buffer.size < 150
   }
 
@@ -183,24 +174,24 @@ test "a coordinator stays small, however many digests it's sent" {
 }
 
 test "a digest stays small, however many small merges it has had" {
-  is_sent = each(false, true)
+  trip = each(Trip.stays, Trip.by_json)
   var all = Digest.new()
   for worker in 0..5000 {
     part = digest_of(List.filled_by(10, i => F64(i * 5000 + worker)))
-    all.merge(if is_sent { json.decode<Digest>(json.encode(part)) } else { part })
+    all.merge(sent(part, trip))
     expect all.folded.size < 1100 and all.buffer.size <= all.folded.size / 8
   }
 }
 
 test "a blurred centroid that waits stays on the same side of a zero of the other sign" {
-  var all = json.decode<Digest>(json.encode(digest_of(List.filled_by(100, i => F64(-1 - i)))))
+  var all = sent(digest_of(List.filled_by(100, i => F64(-1 - i))), :by_json)
   all.merge(json.decode<Digest>(json_of(100, [
     ("-1", 500, true),
     ("0", 10, false),
     ("-0.0", 500, true),
   ])))
   expect all.buffer.size == 3
-  expect json.decode<Digest>(json.encode(all)).centroids() == all.centroids()
+  expect sent(all, :by_json).centroids() == all.centroids()
 }
 
 test "a digest stays small, however heavy it gets" {
@@ -221,7 +212,7 @@ test "readings of a steady frequency have their median and their mean in the mid
   hertz = 9_192_631_770.0
   var digest = Digest.new(), rng = random.new(1)
   for _ in 0..1_000_000 { digest.add(hertz + 0.01 * rng.float()) }
-  summary = digest.summary() else panic("it isn't empty")
+  summary = summary_of(digest)
   expect (summary.percentile(50) - hertz).is_near(0.005, 0.00005)
   expect (summary.mean() - hertz).is_near(0.005, 0.00003)
 }

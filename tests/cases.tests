@@ -4,13 +4,7 @@ import bytes
 import codec
 import json
 import tdigest { Bounds, Compression, Digest, Problem, Summary }
-import ./helpers { Trip, sent, summary_of }
-
-fn digest_of(values: [F64], compression: Compression = 100) -> Digest {
-  var digest = Digest.new(compression)
-  for value in values { digest.add(value) }
-  digest
-}
+import ./helpers { Trip, digest_of, from_old_bytes, is_within, sent, summary_of }
 
 // Each centroid's lowest number, mean, highest number and weight.
 fn ranges_of(digest: Digest) -> List<(F64, F64, F64, Int)> {
@@ -18,8 +12,6 @@ fn ranges_of(digest: Digest) -> List<(F64, F64, F64, Int)> {
 }
 
 fn between<T: Copy>(lower: T, upper: T) -> Bounds<T> { Bounds { lower, upper } }
-
-fn has(bounds: Bounds<F64>, truth: F64) -> Bool { bounds.lower <= truth <= bounds.upper }
 
 // Its two middle numbers merge.
 fn close_pair() -> Digest { digest_of([0.0, 49.0, 51.0, 100.0], 1) }
@@ -33,12 +25,7 @@ fn overlapping() -> Digest {
 
 // The numbers 1 to 6 at compression 2, as they were written before centroids had ranges.
 fn saved_without_ranges() -> Digest {
-  if each(false, true) {
-    text =
-      "gimaLs2lAz4oircZzgHiAAAAAAAA8D8BAeIAAAAAAAAAQAEA4gAAAAAAAAxAAgHiAAAAAAAAFEABAeIAAAAAAAAYQAEC"
-    return bytes.try_decode<Digest>(codec.from_base64(text) else never) else panic("it's refused")
-  }
-
+  if each(false, true) { return from_old_bytes() }
   json.decode<Digest>(
     `{"compression":2,"centroids":[{"mean":1,"weight":1,"is_exact":true},`
       + `{"mean":2,"weight":1,"is_exact":true},{"mean":3.5,"weight":2,"is_exact":false},`
@@ -222,8 +209,8 @@ test "a day of small digests merges into one that has all their numbers" {
 
   summary = summary_of(day)
   expect summary.weight == 864_000 and summary.min == 1.0 and summary.max == 864_000.0
-  expect has(summary.percentile_bounds(50), 432_000.0)
-  expect has(summary.percentile_bounds(99), 855_360.0)
+  expect is_within(432_000.0, summary.percentile_bounds(50))
+  expect is_within(855_360.0, summary.percentile_bounds(99))
 }
 
 fn one_to_six() -> Digest { digest_of([1.0, 2.0, 3.0, 4.0, 5.0, 6.0]) }
@@ -340,10 +327,10 @@ fn two_peaks(compression: Compression, trip: Trip) -> Summary {
 test "bounds across a wide gap are true, and narrow if the workers have a higher compression" {
   trip = each(Trip.by_json, Trip.by_bytes)
   (usual, finer) = (two_peaks(100, trip), two_peaks(1000, trip))
-  expect has(usual.percentile_bounds(50), 199.0) and usual.judge(80, 50.0) != :met
+  expect is_within(199.0, usual.percentile_bounds(50)) and usual.judge(80, 50.0) != :met
 
   median = finer.percentile_bounds(50)
-  expect has(median, 199.0) and median.upper - median.lower <= 20.0
+  expect is_within(199.0, median) and median.upper - median.lower <= 20.0
   expect finer.judge(80, 50.0) == :missed
 }
 
@@ -351,7 +338,7 @@ test "a shrink that blurs outliers into a percentile keeps its bounds true" {
   values =
     List.filled_by(400_000, i => if i % 125 == 0 { 30_000.0 } else { F64(1 + 7919 * i % 200) })
   before = shrunk(digest_of(values), 50)
-  expect has(summary_of(before).percentile_bounds(99), 200.0)
+  expect is_within(200.0, summary_of(before).percentile_bounds(99))
 
   var digest = copy before
   expect digest.shrink(2) fails :cannot_fit

@@ -2,7 +2,7 @@
 
 import random
 import tdigest { Digest, Percent }
-import ./helpers { Trip, sent, summary_of }
+import ./helpers { Coarse, Shift, Trip, sent, summary_of }
 
 // Each whole number from 0 to 999 comes once in every 1,000.
 fn scattered(i: Int) -> F64 { F64(7919 * i % 1000) }
@@ -40,10 +40,10 @@ test "timestamps keep their mean and their median when a gap is filled late" {
 
 // Some neighboring floats, which are evenly spaced. A model counts in whole steps from the first of
 // them, so its sums are exact.
-data Grid { first: Digits, exponent: Exponent, is_negative: Bool }
+data Grid { first: Digits, exponent: GridExponent, is_negative: Bool }
 
 type Digits = Int where 1 << 52 <= it <= (1 << 53) - (1 << 16)
-type Exponent = Int where -1015 <= it <= 971  // That's from about 1e-290 to the largest floats.
+type GridExponent = Int where -1015 <= it <= 971  // That's from about 1e-290 to the largest floats.
 
 fn Grid.base(self) -> F64 {
   F64(if @is_negative { -@first - (1 << 16) + 1 } else { @first })
@@ -53,16 +53,14 @@ fn Grid.value_at(self, steps: Int) -> F64 { (@base() + F64(steps)).ldexp(@expone
 
 fn Grid.steps_to(self, value: F64) -> F64 { value.ldexp(-@exponent) - @base() }
 
-type Coarse = Int where 1 <= it <= 20
-type Count = Int where 1 <= it <= 1500
-type Shift = Int where 0 <= it <= 40
-type Step = add(Count, Shift) | merge(Count, Shift) | shrink(u8) | send(Trip)
+type Repeats = Int where 1 <= it <= 1500
+type GridStep = add(Repeats, Shift) | merge(Repeats, Shift) | shrink(u8) | send(Trip)
 
 test "the mean doesn't drift, for numbers of any size and through any steps" (
   grid: Grid,
   width: u16,
   compression: Coarse,
-  steps: [Step; 6],
+  steps: [GridStep; 6],
   seed: Int,
 ) {
   var digest = Digest.new(compression), rng = random.new(seed)

@@ -1,8 +1,34 @@
-// What the tests in this folder share.
+// What the tests share.
 
 import bytes
+import codec
 import json
-import tdigest { Digest, Summary }
+import tdigest { Bounds, Compression, Digest, Summary }
+
+// Compressions that are low enough for a short list of numbers to merge.
+pub type Coarse = Int where 1 <= it <= 20
+pub type VeryCoarse = Int where 1 <= it <= 8
+
+// The power of two in a weight.
+pub type Shift = Int where 0 <= it <= 40
+
+pub data Sample { value: F64, weight: Int }
+
+pub fn digest_of(values: [F64], compression: Compression = 100) -> Digest {
+  weighted_digest_of(values.map(value => Sample { value, weight: 1 }), compression)
+}
+
+pub fn weighted_digest_of(samples: [Sample], compression: Compression = 100) -> Digest {
+  var digest = Digest.new(compression)
+  for sample in samples { digest.add(sample.value, sample.weight) }
+  digest
+}
+
+pub fn summary_of(digest: Digest) -> Summary { digest.summary() else panic("the digest is empty") }
+
+pub fn is_within<T: Ordered>(answer: T, bounds: Bounds<T>) -> Bool {
+  bounds.lower <= answer <= bounds.upper
+}
 
 pub type Trip = stays | by_json | by_bytes
 
@@ -15,4 +41,9 @@ pub fn sent(digest: Digest, trip: Trip) -> Digest {
   }
 }
 
-pub fn summary_of(digest: Digest) -> Summary { digest.summary() else panic("the digest is empty") }
+// The numbers 1 to 6 at compression 2, as they were written before centroids had ranges.
+pub fn from_old_bytes() -> Digest {
+  text =
+    "gimaLs2lAz4oircZzgHiAAAAAAAA8D8BAeIAAAAAAAAAQAEA4gAAAAAAAAxAAgHiAAAAAAAAFEABAeIAAAAAAAAYQAEC"
+  bytes.try_decode<Digest>(codec.from_base64(text) else never) else panic("it's refused")
+}

@@ -3,9 +3,7 @@
 import json
 import random
 import tdigest { Bounds, Compression, Digest, Finite, Percent, to_percent }
-import ./helpers { Trip, sent, summary_of }
-
-data Sample { value: F64, weight: Int }
+import ./helpers { Sample, Trip, VeryCoarse, is_within, sent, summary_of, weighted_digest_of }
 
 // The samples are in order of value.
 type Model { samples: List<Sample>, weight: Int }
@@ -49,12 +47,6 @@ fn Model.trimmed_mean(self, from: Percent, to: Percent) -> F64 {
   mean
 }
 
-fn digest_of(samples: [Sample], compression: Compression = 100) -> Digest {
-  var digest = Digest.new(compression)
-  for sample in samples { digest.add(sample.value, sample.weight) }
-  digest
-}
-
 test "with too high a compression to merge, every answer is the model's" (
   pairs: [(i8, u8)],
   a: Percent,
@@ -64,7 +56,7 @@ test "with too high a compression to merge, every answer is the model's" (
   samples = pairs.map(((value, weight)) => Sample { value: F64(value), weight })
   model = model_of(samples)
   if model.weight == 0 { return }
-  summary = summary_of(digest_of(samples, Int.max_value()))
+  summary = summary_of(weighted_digest_of(samples, Int.max_value()))
   (from, to) = (min(a, b), max(a, b))
   expect summary.percentile(a) == model.percentile(a)
   expect summary.share_below(F64(threshold)) == model.share_below(F64(threshold))
@@ -80,15 +72,14 @@ test "with too high a compression to merge, the mean is exact, however heavy the
   parts: [(i8, u32)],
 ) {
   samples = parts.map(((value, weight)) => Sample { value: F64(value), weight })
-  digest = digest_of(samples, Int.max_value())
+  digest = weighted_digest_of(samples, Int.max_value())
   if digest.weight == 0 { return }
   sum = parts.sum(((value, weight)) => Int(value) * Int(weight))
   expect summary_of(digest).mean() == F64(sum) / F64(digest.weight)
 }
 
-type Coarse = Int where 1 <= it <= 8
 type Room = Int where 2 <= it <= 40
-type Step = add(Finite, u32) | merge(List<(Finite, u8)>) | send(Bool) | shrink(Room)
+type Step = add(Finite, u32) | merge(List<(Finite, u8)>) | send(Trip) | shrink(Room)
 
 // Each centroid's weight, lowest number and highest number.
 fn outline_of(digest: Digest) -> List<(Int, F64, F64)> {
@@ -135,7 +126,7 @@ fn check_shrink(edit digest: Digest, most: Int) {
 }
 
 // Returns a digest and a model that have been through the same steps.
-fn after(steps: [Step], compression: Coarse) -> (Digest, Model) {
+fn after(steps: [Step], compression: VeryCoarse) -> (Digest, Model) {
   var digest = Digest.new(compression), samples = List<Sample>()
   for step in steps {
     match step {
@@ -145,12 +136,12 @@ fn after(steps: [Step], compression: Coarse) -> (Digest, Model) {
       }
       :merge(pairs) => {
         batch = pairs.map(((value, weight)) => Sample { value, weight })
-        digest.merge(digest_of(batch, compression))
+        digest.merge(weighted_digest_of(batch, compression))
         samples.extend(batch)
       }
-      :send(is_json) => {
+      :send(trip) => {
         written = digest.centroids()
-        digest = sent(digest, if is_json { :by_json } else { :by_bytes })
+        digest = sent(digest, trip)
         expect digest.centroids() == written
       }
       :shrink(most) => check_shrink(edit digest, most)
@@ -161,7 +152,7 @@ fn after(steps: [Step], compression: Coarse) -> (Digest, Model) {
 }
 
 test "the rules hold for any floats, through adds, merges and trips through JSON or bytes" (
-  compression: Coarse,
+  compression: VeryCoarse,
   steps: [Step],
   percents: [Percent],
   thresholds: [Finite],
@@ -189,14 +180,14 @@ test "the rules hold for any floats, through adds, merges and trips through JSON
 }
 
 test "merging keeps the mean, however heavy the numbers are" (
-  compression: Coarse,
+  compression: VeryCoarse,
   pairs: [(i8, u8)],
 ) {
   unit = each(1, 1 << 31, Int.max_value() / (256 * (pairs.size + 1)))
   samples = pairs.map(((value, weight)) => Sample { value: F64(value), weight: unit * weight })
   model = model_of(samples)
   if model.weight == 0 { return }
-  expect summary_of(digest_of(samples, compression))
+  expect summary_of(weighted_digest_of(samples, compression))
     .mean()
     .is_near(model.trimmed_mean(0, 100), 1e-9)
 }
@@ -206,14 +197,14 @@ type Few = Int where -6 <= it <= 6
 type Light = Int where 1 <= it <= 3
 
 test "the rarest numbers are never blurred, and a blurred one never passes for exact" (
-  compression: Coarse,
+  compression: VeryCoarse,
   batches: [List<(Few, Light)>],
 ) {
   var digest = Digest.new(compression), numbers = List<F64>()
   for at, batch in batches {
     samples = batch.map(((value, weight)) => Sample { value: F64(value), weight })
-    worker = digest_of(samples, compression + at % 3)
-    digest.merge(if at % 2 == 0 { worker } else { json.decode<Digest>(json.encode(worker)) })
+    worker = weighted_digest_of(samples, compression + at % 3)
+    digest.merge(if at % 2 == 0 { worker } else { sent(worker, :by_json) })
     for sample in samples { numbers.grow_by(sample.weight, sample.value) }
   }
 
@@ -259,7 +250,7 @@ fn regrouped(groups: [Group], digest: Digest) -> List<Group> {
 }
 
 test "each centroid's range is exactly that of the numbers in it" (
-  compression: Coarse,
+  compression: VeryCoarse,
   batches: [(List<(i8, Light)>, Trip)],
 ) {
   var digest = Digest.new(compression), folded = List<Group>(), waiting = List<Group>()
@@ -269,7 +260,7 @@ test "each centroid's range is exactly that of the numbers in it" (
       samples.map(each => Group { mean: each.value, numbers: List.filled(each.weight, each.value) })
 
     // A digest that's sent has merged its numbers, and one that stays still has them in its buffer.
-    worker = sent(digest_of(samples, compression), trip)
+    worker = sent(weighted_digest_of(samples, compression), trip)
     digest.merge(worker)
     arrived = if trip is :stays { added } else { regrouped(added, worker) }
 
@@ -286,10 +277,6 @@ test "each centroid's range is exactly that of the numbers in it" (
       expect groups[at].numbers.min() == centroid.low and groups[at].numbers.max() == centroid.high
     }
   }
-}
-
-fn is_within<T: Ordered>(answer: T, bounds: Bounds<T>) -> Bool {
-  bounds.lower <= answer <= bounds.upper
 }
 
 // Checks that bounds are the answers at each end of the ranges, and hold the truth and the
@@ -345,7 +332,7 @@ fn check_bounds(digest: Digest, model: Model, percents: [Percent], values: [F64]
 }
 
 test "bounds hold for any floats, through adds, merges and trips through JSON or bytes" (
-  compression: Coarse,
+  compression: VeryCoarse,
   steps: [Step],
   percents: [Percent],
   thresholds: [Finite],
@@ -360,7 +347,7 @@ fn without_ranges(digest: Digest) -> Digest {
 }
 
 test "bounds hold through ties and overlaps, at any weight, and if some senders have no ranges" (
-  compression: Coarse,
+  compression: VeryCoarse,
   batches: [(List<(Few, Light)>, Trip, Bool)],
   percents: [Percent],
 ) {
@@ -368,7 +355,7 @@ test "bounds hold through ties and overlaps, at any weight, and if some senders 
   var digest = Digest.new(compression), received = List<Sample>()
   for at, (batch, trip, has_ranges) in batches {
     samples = batch.map(((value, weight)) => Sample { value: F64(value), weight: unit * weight })
-    worker = digest_of(samples, compression + at % 3)
+    worker = weighted_digest_of(samples, compression + at % 3)
     digest = sent(digest, trip)
     digest.merge(if has_ranges { worker } else { without_ranges(worker) })
     received.extend(samples)
@@ -379,11 +366,11 @@ test "bounds hold through ties and overlaps, at any weight, and if some senders 
 
 // A reader checks the size limit, so each trip shows that what was waiting has kept to it.
 test "answers take in every small merge, even of blurred centroids that tie with others" (
-  compression: Coarse,
+  compression: VeryCoarse,
   batches: [(List<(Few, Bool)>, Trip)],
 ) {
   var received = List.filled_by(1000, i => Sample { value: F64(i % 50), weight: 1 })
-  var digest = sent(digest_of(received, 8 * compression), :by_bytes)
+  var digest = sent(weighted_digest_of(received, 8 * compression), :by_bytes)
   for (batch, trip) in batches {
     var worker = Digest.new(8 * compression)
     for (value, is_heavy) in batch {
@@ -411,14 +398,14 @@ test "answers take in every small merge, even of blurred centroids that tie with
 }
 
 test "a digest shrinks to each size as the model does, and its bounds still hold" (
-  compression: Coarse,
+  compression: VeryCoarse,
   pairs: [(i8, Light)],
   is_heavy: Bool,
   has_ranges: Bool,
 ) {
   unit = if is_heavy { Int.max_value() / (1 + 3 * pairs.size) } else { 1 }
   samples = pairs.map(((value, weight)) => Sample { value: F64(value), weight: unit * weight })
-  made = digest_of(samples, compression * compression)
+  made = weighted_digest_of(samples, compression * compression)
   full = if has_ranges { made } else { without_ranges(made) }
   for most in 2..=full.centroids().size {
     var digest = copy full
@@ -450,7 +437,7 @@ test "estimates are close, from one digest or from many merged" {
   shape = each(Shape.all)
   samples = samples_of(shape, 40_000)
   var digest = Digest.new()
-  for part in samples.chunks(each(40_000, 1000, 10)) { digest.merge(digest_of(part)) }
+  for part in samples.chunks(each(40_000, 1000, 10)) { digest.merge(weighted_digest_of(part)) }
   summary = summary_of(digest)
   model = model_of(samples)
 
@@ -478,7 +465,7 @@ test "estimates are close, however far from zero the numbers are" {
   offset = each(1.0, -1.0) * each(1e6, 1e9, 1e11, 1e12, 1e13)
   samples = samples_of(each(Shape.uniform, Shape.weighted), 100_000)
     .map(each => Sample { ..each, value: offset + each.value })
-  summary = summary_of(digest_of(samples))
+  summary = summary_of(weighted_digest_of(samples))
 
   // The model is kept near zero, where its own rounding doesn't matter.
   model = model_of(samples.map(each => Sample { ..each, value: each.value - offset }))
@@ -494,14 +481,17 @@ test "estimates are close, however far from zero the numbers are" {
 test "a few repeated values come back as themselves, away from the steps between them" {
   var rng = random.new(3)
   samples = List.filled_by(40_000, _ => Sample { value: F64(rng.below(5) * 100), weight: 1 })
-  summary = summary_of(digest_of(samples))
+  summary = summary_of(weighted_digest_of(samples))
   percents: List<Percent> = [1, 10, 30, 50, 70, 90, 99]
   expect percents.map(p => summary.percentile(p)) == [0.0, 0.0, 100.0, 200.0, 300.0, 400.0, 400.0]
 }
 
 test "digests that were shrunk to different compressions merge into one of the lowest" {
   samples = samples_of(each(Shape.all), 20_000)
-  var hours: List<Digest> = [digest_of(samples[..1000]), digest_of(samples[1000..])]
+  var hours: List<Digest> = [
+    weighted_digest_of(samples[..1000]),
+    weighted_digest_of(samples[1000..]),
+  ]
   for edit hour in hours { check_shrink(edit hour, 100) }
   expect hours[0].merge(hours[1]) fails :too_coarse
 

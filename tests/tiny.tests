@@ -2,7 +2,7 @@
 
 import random
 import tdigest { Bounds, Compression, Digest, Finite, Percent, Summary }
-import ./helpers { Trip, sent, summary_of }
+import ./helpers { Coarse, Sample, Shift, Trip, sent, summary_of, weighted_digest_of }
 
 const step = 5e-324
 
@@ -42,28 +42,24 @@ test "the error in a tiny mean doesn't grow with the count" {
 }
 
 // A whole number of steps, which a model can add up exactly.
-data Sample { steps: Int, weight: Int }
+data TinySample { steps: Int, weight: Int }
+
+fn to_sample(tiny: TinySample) -> Sample {
+  Sample { value: F64(tiny.steps) * step, weight: tiny.weight }
+}
 
 type Count = Int where 1 <= it <= 1000
-type Shift = Int where 0 <= it <= 40
-type Coarse = Int where 1 <= it <= 20
 
-fn samples_of(count: Count, width: u16, shift: Shift, seed: Int) -> List<Sample> {
+fn tiny_samples_of(count: Count, width: u16, shift: Shift, seed: Int) -> List<TinySample> {
   var rng = random.new(seed)
-  List.filled_by(count, _ => Sample {
+  List.filled_by(count, _ => TinySample {
     steps: rng.between(-Int(width) / 2, width),
     weight: rng.between(1, 1 << shift),
   })
 }
 
-fn digest_of(samples: [Sample], compression: Compression) -> Digest {
-  var digest = Digest.new(compression)
-  for sample in samples { digest.add(F64(sample.steps) * step, sample.weight) }
-  digest
-}
-
 // The mean of samples that are in order, between two different percentiles.
-fn true_mean(ordered: [Sample], from: Percent, to: Percent) -> F64 {
+fn true_mean(ordered: [TinySample], from: Percent, to: Percent) -> F64 {
   total = i128(ordered.sum(each => each.weight))
   (start, end) = (total * from.units, total * to.units)
   var seen: i128 = 0, sum: i128 = 0
@@ -85,9 +81,9 @@ test "any average of tiny numbers is within its bounds, and right if nothing has
   trip: Trip,
   cuts: [Percent; 2],
 ) {
-  samples = samples_of(count, width, shift, seed)
+  samples = tiny_samples_of(count, width, shift, seed)
   compression = each(Int(coarse), Int.max_value())
-  summary = summary_of(sent(digest_of(samples, compression), trip))
+  summary = summary_of(sent(weighted_digest_of(samples.map(to_sample), compression), trip))
   ordered = samples.sorted_by(each => each.steps)
   percents: List<Percent> = [0, cuts[0], cuts[1], 100]
   for from in percents {
@@ -107,8 +103,8 @@ test "tiny numbers keep their average between outliers that cancel or are trimme
   seed: Int,
   outlier: Finite,
 ) {
-  samples = samples_of(count, width, 0, seed).flat_map(each => [each, each])
-  var digest = digest_of(samples, Int.max_value())
+  samples = tiny_samples_of(count, width, 0, seed).flat_map(each => [each, each])
+  var digest = weighted_digest_of(samples.map(to_sample), Int.max_value())
   for side in [-1.0, 1.0] { digest.add(side * max(outlier.abs(), 1e-300), count) }
   summary = summary_of(digest)
 
