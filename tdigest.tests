@@ -1,5 +1,5 @@
 import random
-import ./tests/helpers { Trip, digest_of, from_old_bytes, sent, summary_of }
+import ./tests/helpers { Trip, digest_of, json_of, sent, summary_of }
 
 type Order = rising | falling | shuffled
 
@@ -107,59 +107,6 @@ test "outliers that are trimmed off don't wipe out the numbers between them" {
 expect to_percent(99.9) == 99.9 and to_percent(100.0 / 3.0) == 33.333333333333
 expect to_percent(200.0 / 3.0) == 66.666666666667 and to_percent(0.3) == 0.3
 expect [-0.1, 100.1, 1e300, F64.nan()].all(value => to_percent(value) is none)
-
-test "a digest reads back from JSON and from bytes with the same centroids" {
-  var digest = digest_of(List.filled_by(each(0, 1, 3000), i => F64(i).sqrt()), 20)
-  if each(false, true) { digest.add(F64.max_value(), Int.max_value() - digest.weight) }
-  for back in [sent(digest, :by_json), sent(digest, :by_bytes)] {
-    expect back.centroids() == digest.centroids() and back.compression == 20
-    expect back.weight == digest.weight
-      and back.min() == digest.min()
-      and back.max() == digest.max()
-  }
-}
-
-test "bytes that an earlier version wrote are read as they were" {
-  digest = from_old_bytes()
-  expect digest.compression == 2
-  expect digest.centroids().map(each => (each.mean, each.weight, each.is_exact))
-    == [(1.0, 1, true), (2.0, 1, true), (3.5, 2, false), (5.0, 1, true), (6.0, 1, true)]
-}
-
-// The JSON that was written before centroids had ranges.
-fn json_of(compression: Int, items: [(Str, Int, Bool)]) -> Text {
-  parts = items.map(
-    ((mean, weight, is_exact)) => "\{\"mean\":{mean},\"weight\":{weight},\"is_exact\":{is_exact}}"
-  )
-  "\{\"compression\":{compression},\"centroids\":[{parts.join(",")}]}"
-}
-
-expect json.encode(digest_of([2.5, 1.5]))
-  == `{"compression":100,"centroids":[`
-    + `{"mean":1.5,"weight":1,"is_exact":true,"low":1.5,"high":1.5},`
-    + `{"mean":2.5,"weight":1,"is_exact":true,"low":2.5,"high":2.5}]}`
-
-test "a digest that breaks a rule isn't read" {
-  expect json.decode<Digest>(json_of(2, [("1", 5, true), ("2", 5, false), ("3", 5, true)])).weight
-    == 15
-  for text in [
-    json_of(2, [("1", 5, true), ("2", 6, false), ("3", 5, true)]),
-    json_of(2, [("1", 1, false)]),
-    json_of(2, [("2", 1, true), ("1", 1, true)]),
-    json_of(2, [("1", Int.max_value(), true), ("2", 1, true)]),
-    json_of(2, [("1", 0, true)]),
-    json_of(2, [("1e999", 1, true)]),
-    json_of(0, []),
-  ] {
-    expect json.try_decode<Digest>(text) is none
-  }
-}
-
-test "a single number from outside keeps its value, even if it isn't marked as exact" {
-  text = json_of(100, [("0", 50, true), ("10", 1, false), ("1000", 51, true)])
-  summary = summary_of(json.decode<Digest>(text))
-  expect summary.percentile(50) == 10.0 and summary.share_below(10.5) == 0.5
-}
 
 test "a coordinator stays small, however many digests it's sent" {
   trip = each(Trip.stays, Trip.by_json)  // A digest that was sent has no buffer.

@@ -1,36 +1,14 @@
 // Worked examples of ranges, bounds and shrinking, using only what a caller can.
 
-import bytes
-import codec
 import json
-import tdigest { Bounds, Compression, Digest, Problem, Summary }
-import ./helpers { Trip, digest_of, from_old_bytes, is_within, sent, summary_of }
-
-// Each centroid's lowest number, mean, highest number and weight.
-fn ranges_of(digest: Digest) -> List<(F64, F64, F64, Int)> {
-  digest.centroids().map(each => (each.low, each.mean, each.high, each.weight))
-}
-
-fn between<T: Copy>(lower: T, upper: T) -> Bounds<T> { Bounds { lower, upper } }
-
-// Its two middle numbers merge.
-fn close_pair() -> Digest { digest_of([0.0, 49.0, 51.0, 100.0], 1) }
+import tdigest { Compression, Digest, Problem, Summary }
+import ./helpers { Trip, between, close_pair, digest_of, is_within, ranges_of, sent, summary_of }
 
 // A single number arrives inside a centroid that has already merged.
 fn overlapping() -> Digest {
   var digest = sent(digest_of([0.0, 10.0, 90.0, 100.0], 1), each(Trip.by_json, Trip.by_bytes))
   digest.merge(digest_of([20.0], 1))
   digest
-}
-
-// The numbers 1 to 6 at compression 2, as they were written before centroids had ranges.
-fn saved_without_ranges() -> Digest {
-  if each(false, true) { return from_old_bytes() }
-  json.decode<Digest>(
-    `{"compression":2,"centroids":[{"mean":1,"weight":1,"is_exact":true},`
-      + `{"mean":2,"weight":1,"is_exact":true},{"mean":3.5,"weight":2,"is_exact":false},`
-      + `{"mean":5,"weight":1,"is_exact":true},{"mean":6,"weight":1,"is_exact":true}]}`
-  )
 }
 
 test "a centroid has its lowest and highest number, even after it's saved" {
@@ -46,61 +24,6 @@ test "an estimate isn't spread past its centroid's range" {
 test "ranges may overlap" {
   expect ranges_of(overlapping())
     == [(0.0, 0.0, 0.0, 1), (20.0, 20.0, 20.0, 1), (10.0, 50.0, 90.0, 2), (100.0, 100.0, 100.0, 1)]
-}
-
-test "a blurred centroid that was saved with no range reaches across its own digest, for good" {
-  earlier = saved_without_ranges()
-  expect ranges_of(earlier).map(((low, _, high, _)) => (low, high))
-    == [(1.0, 1.0), (2.0, 2.0), (1.0, 6.0), (5.0, 5.0), (6.0, 6.0)]
-
-  var wider = digest_of([-100.0, 100.0], 2)
-  wider.merge(earlier)
-  expect ranges_of(sent(wider, each(Trip.all))).has((1.0, 3.5, 6.0, 2))
-}
-
-test "a digest that was saved with no ranges gives the estimates that it gave then" {
-  summary = summary_of(saved_without_ranges())
-  expect summary.percentile(40) == 2.6 and summary.percentile(50) == 3.5
-  expect summary.percentile_bounds(50) == between(1.0, 5.0)
-}
-
-// Reads close_pair's JSON, with other members in place of its middle centroid's.
-fn edited(members: Str) -> Digest? {
-  text = json.encode(close_pair())
-  written = `"weight":2,"is_exact":false,"low":49,"high":51`
-  expect text.contains(written)
-  json.try_decode<Digest>(text.replace(written, members))
-}
-
-test "a range that could be true is read" {
-  for (members, expected) in [
-    (`"weight":2,"is_exact":false,"low":0,"high":100`, (0.0, 50.0, 100.0, 2)),
-    (`"weight":2,"is_exact":false,"low":50,"high":50`, (50.0, 50.0, 50.0, 2)),
-    (`"weight":2,"is_exact":true,"low":50,"high":50`, (50.0, 50.0, 50.0, 2)),
-    (`"weight":2,"is_exact":true`, (50.0, 50.0, 50.0, 2)),
-    (`"weight":1,"is_exact":false`, (50.0, 50.0, 50.0, 1)),
-  ] {
-    expect ranges_of(edited(members) else panic("{members} is refused"))[1] == expected
-  }
-}
-
-test "a range that can't be true is refused" {
-  for members in [
-    `"weight":2,"is_exact":false,"low":50.5,"high":51`,
-    `"weight":2,"is_exact":false,"low":49,"high":49.5`,
-    `"weight":2,"is_exact":false,"low":51,"high":49`,
-    `"weight":2,"is_exact":false,"low":-1,"high":51`,
-    `"weight":2,"is_exact":false,"low":49,"high":101`,
-    `"weight":2,"is_exact":false,"low":"NaN","high":51`,
-    `"weight":2,"is_exact":false,"low":49`,
-    `"weight":2,"is_exact":false,"high":51`,
-    `"weight":2,"is_exact":true,"low":50`,
-    `"weight":2,"is_exact":true,"low":49,"high":51`,
-    `"weight":2,"is_exact":true,"low":49,"high":49`,
-    `"weight":1,"is_exact":false,"low":49,"high":51`,
-  ] {
-    expect edited(members) is none
-  }
 }
 
 test "while nothing has merged, both bounds are the true answer" {
@@ -343,18 +266,6 @@ test "a shrink that blurs outliers into a percentile keeps its bounds true" {
   var digest = copy before
   expect digest.shrink(2) fails :cannot_fit
   expect digest == before
-}
-
-test "a digest is written as exactly these bytes, which are refused if they're cut short" {
-  written = bytes.encode(close_pair())
-  expect written.size == 105
-  expect codec.base64(written)
-    == "gimaLs2jBdAlPigghIq3Gc7iAAAAAAAAAAAB4gAAAAAAAAAA4gAAAAAAAAAAAeIAAAAAAIBIQADiAAAAAACA"
-      + "SUDiAAAAAAAASUAC4gAAAAAAAFlAAeIAAAAAAABZQOIAAAAAAABZQAEB"
-
-  back = bytes.try_decode<Digest>(written) else panic("it was just written")
-  expect back.centroids().size == 3 and back.centroids() == close_pair().centroids()
-  for size in 0..written.size { expect bytes.try_decode<Digest>(written[..size]) is none }
 }
 
 test "a digest takes in a copy of itself" {

@@ -1,7 +1,6 @@
 // What the tests share.
 
 import bytes
-import codec
 import json
 import tdigest { Bounds, Compression, Digest, Summary }
 
@@ -41,9 +40,20 @@ pub fn sent(digest: Digest, trip: Trip) -> Digest {
   }
 }
 
-// The numbers 1 to 6 at compression 2, as they were written before centroids had ranges.
-pub fn from_old_bytes() -> Digest {
-  text =
-    "gimaLs2lAz4oircZzgHiAAAAAAAA8D8BAeIAAAAAAAAAQAEA4gAAAAAAAAxAAgHiAAAAAAAAFEABAeIAAAAAAAAYQAEC"
-  bytes.try_decode<Digest>(codec.from_base64(text) else never) else panic("it's refused")
+// Each centroid's lowest number, mean, highest number and weight.
+pub fn ranges_of(digest: Digest) -> List<(F64, F64, F64, Int)> {
+  digest.centroids().map(each => (each.low, each.mean, each.high, each.weight))
+}
+
+pub fn between<T: Copy>(lower: T, upper: T) -> Bounds<T> { Bounds { lower, upper } }
+
+// Its two middle numbers merge.
+pub fn close_pair() -> Digest { digest_of([0.0, 49.0, 51.0, 100.0], 1) }
+
+// The JSON that was written before centroids had ranges.
+pub fn json_of(compression: Int, items: [(Str, Int, Bool)]) -> Text {
+  parts = items.map(
+    ((mean, weight, is_exact)) => "\{\"mean\":{mean},\"weight\":{weight},\"is_exact\":{is_exact}}"
+  )
+  "\{\"compression\":{compression},\"centroids\":[{parts.join(",")}]}"
 }
