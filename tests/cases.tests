@@ -2,7 +2,10 @@
 
 import json
 import tdigest { Compression, Digest, Problem, Summary }
-import ./helpers { Trip, between, close_pair, digest_of, is_within, ranges_of, sent, summary_of }
+import ./helpers {
+  Trip, between, between_heavy_ends, close_pair, digest_of, from_workers, is_within, ranges_of,
+  sent, summary_of,
+}
 
 // A single number arrives inside a centroid that has already merged.
 fn overlapping() -> Digest {
@@ -104,17 +107,6 @@ test "rounding doesn't swap a mean's bounds, or leave its estimate outside them"
   expect summary.top_mean_bounds(63) == between(9.595238095238095, 9.595238095238097)
 }
 
-// The numbers 1 to 400,000, which 400 workers have sent.
-fn from_workers() -> Digest {
-  trip = each(Trip.by_json, Trip.by_bytes)
-  var all = Digest.new()
-  for run in List.filled_by(400_000, i => F64(1 + 7919 * i % 400_000)).chunks(1000) {
-    all.merge(sent(digest_of(run), trip))
-  }
-
-  all
-}
-
 test "400 workers' digests bound the 99th percentile closely" {
   summary = summary_of(from_workers())
   expect summary.percentile_bounds(99) == between(395_906.0, 396_064.0)
@@ -134,106 +126,6 @@ test "a day of small digests merges into one that has all their numbers" {
   expect summary.weight == 864_000 and summary.min == 1.0 and summary.max == 864_000.0
   expect is_within(432_000.0, summary.percentile_bounds(50))
   expect is_within(855_360.0, summary.percentile_bounds(99))
-}
-
-fn one_to_six() -> Digest { digest_of([1.0, 2.0, 3.0, 4.0, 5.0, 6.0]) }
-
-fn shrunk(take digest: Digest, most: Int) -> Digest {
-  digest.shrink(most)
-  digest
-}
-
-test "a digest that lists few enough centroids is left as it is" {
-  expect shrunk(one_to_six(), each(6, 1000, Int.max_value())) == one_to_six()
-  expect shrunk(Digest.new(), 2) == Digest.new()
-
-  // This one holds four numbers in its buffer, but lists three centroids.
-  expect shrunk(close_pair(), 3) == close_pair()
-}
-
-test "a shrink to fewer than 2 fails, and changes nothing" {
-  before = each(one_to_six(), digest_of([1.0]), Digest.new())
-  var digest = copy before
-  expect digest.shrink(each(1, 0, -1, Int.min_value())) fails :fewer_than_two
-  expect digest == before
-}
-
-test "a shrink uses the highest compression that leaves few enough, and that's saved" {
-  digest = shrunk(one_to_six(), 5)
-  expect digest.compression == 2
-  expect ranges_of(digest) == [
-    (1.0, 1.0, 1.0, 1),
-    (2.0, 2.0, 2.0, 1),
-    (3.0, 3.5, 4.0, 2),
-    (5.0, 5.0, 5.0, 1),
-    (6.0, 6.0, 6.0, 1),
-  ]
-  expect shrunk(digest, 5) == digest and sent(digest, each(Trip.all)) == digest
-}
-
-test "a shrink can go down to compression 1" {
-  digest = shrunk(one_to_six(), 4)
-  expect digest.compression == 1
-  expect ranges_of(digest)
-    == [(1.0, 1.0, 1.0, 1), (2.0, 2.5, 3.0, 2), (4.0, 4.5, 5.0, 2), (6.0, 6.0, 6.0, 1)]
-  expect summary_of(digest).percentile_bounds(50) == between(2.0, 3.0)
-}
-
-test "a shrink that no compression can reach fails, and changes nothing" {
-  before = each(one_to_six(), shrunk(one_to_six(), 4))
-  var digest = copy before
-  expect digest.shrink(each(2, 3)) fails :cannot_fit
-  expect digest == before
-}
-
-test "a shrunk digest merges by its new compression, and may grow again" {
-  var digest = shrunk(one_to_six(), 5), finer = Digest.new()
-  expect finer.merge(digest) fails :too_coarse
-  if each(false, true) {
-    digest.merge(digest_of([7.0, 8.0]))
-  } else {
-    for value in [7.0, 8.0] { digest.add(value) }
-  }
-
-  expect digest.compression == 2
-  expect digest.centroids().map(each => each.mean) == [1.0, 2.0, 3.5, 5.5, 7.0, 8.0]
-}
-
-test "a shrink finds the exact compression, however high it is" {
-  var digest = Digest.new(9_223_372_036_854_775_807)
-  for value in [0.0, 30.0] { digest.add(value, 2_305_843_009_213_693_952) }
-  digest.add(10.0)
-  digest.add(20.0, 3)
-  digest.shrink(3)
-  expect digest.compression == 1_152_921_504_606_846_976
-  expect ranges_of(digest).size == 3 and ranges_of(digest)[1] == (10.0, 17.5, 20.0, 4)
-}
-
-test "a shrink keeps the wide ranges of a digest that was saved with none" {
-  var digest = json.decode<Digest>(
-    `{"compression":2,"centroids":[{"mean":1,"weight":1,"is_exact":true},`
-      + `{"mean":2,"weight":1,"is_exact":true},{"mean":3.5,"weight":2,"is_exact":false},`
-      + `{"mean":5.5,"weight":2,"is_exact":false},{"mean":7,"weight":1,"is_exact":true},`
-      + `{"mean":8,"weight":1,"is_exact":true}]}`
-  )
-  digest.shrink(5)
-  expect digest.compression == 1
-  expect ranges_of(digest).size == 5 and ranges_of(digest)[2] == (1.0, 4.5, 8.0, 4)
-}
-
-test "400 workers' digests have wider bounds, the further they're shrunk" {
-  all = from_workers()
-  expect all.centroids().size == 1159
-  for (most, compression, size, median, tail) in [
-    (200, 15, 194, between(174_219.0, 210_509.0), between(395_748.0, 396_313.0)),
-    (100, 7, 99, between(176_097.0, 236_914.0), between(395_635.0, 396_697.0)),
-    (50, 2, 38, between(112_745.0, 239_537.0), between(394_526.0, 397_331.0)),
-  ] {
-    digest = shrunk(all, most)
-    expect digest.compression == compression and digest.centroids().size == size
-    summary = summary_of(digest)
-    expect summary.percentile_bounds(50) == median and summary.percentile_bounds(99) == tail
-  }
 }
 
 // 400 workers send a peak at 1, and a second one of their own.
@@ -257,17 +149,6 @@ test "bounds across a wide gap are true, and narrow if the workers have a higher
   expect finer.judge(80, 50.0) == :missed
 }
 
-test "a shrink that blurs outliers into a percentile keeps its bounds true" {
-  values =
-    List.filled_by(400_000, i => if i % 125 == 0 { 30_000.0 } else { F64(1 + 7919 * i % 200) })
-  before = shrunk(digest_of(values), 50)
-  expect is_within(200.0, summary_of(before).percentile_bounds(99))
-
-  var digest = copy before
-  expect digest.shrink(2) fails :cannot_fit
-  expect digest == before
-}
-
 test "a digest takes in a copy of itself" {
   var digest = digest_of([1.0, 2.0, 3.0, 4.0, 5.0, 6.0], 2)
   digest.merge(copy digest)
@@ -287,18 +168,6 @@ test "a digest takes in a copy of itself" {
   expect summary.mean() == 3.5 and summary.percentile_bounds(50) == between(3.0, 4.0)
 }
 
-// The numbers 1 to 100, after a small merge that has put a heavy number on each side of them.
-fn between_heavy_ends() -> Digest {
-  var small = Digest.new()
-  for (value, weight) in [(-5.0, 500), (10.0, 1), (20.0, 1), (200.0, 500)] {
-    small.add(value, weight)
-  }
-
-  var digest = sent(digest_of(List.filled_by(100, i => F64(i + 1))), :by_bytes)
-  digest.merge(sent(small, :by_bytes))
-  digest
-}
-
 test "a small merge of heavy ends lets the numbers between them merge" {
   digest = between_heavy_ends()
   expect digest.weight == 1102 and digest.min() == -5.0 and digest.max() == 200.0
@@ -307,19 +176,6 @@ test "a small merge of heavy ends lets the numbers between them merge" {
   summary = summary_of(digest)
   expect summary.count_bounds(15.0) == between(510, 520)
   expect summary.percentile_bounds(50) == between(49.0, 58.0)
-}
-
-test "a shrink takes in a small merge that's still waiting" {
-  digest = shrunk(between_heavy_ends(), 5)
-  expect digest.compression == 26
-  expect digest.centroids().map(each => (each.weight, each.low, each.high)) == [
-    (500, -5.0, -5.0),
-    (30, 1.0, 28.0),
-    (40, 29.0, 68.0),
-    (32, 69.0, 100.0),
-    (500, 200.0, 200.0),
-  ]
-  expect summary_of(digest).percentile_bounds(50) == between(29.0, 68.0)
 }
 
 test "a NaN is refused as not finite, whatever its weight" {

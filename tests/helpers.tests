@@ -2,6 +2,7 @@
 
 import bytes
 import json
+import random
 import tdigest { Bounds, Compression, Digest, Summary }
 
 // Compressions that are low enough for a short list of numbers to merge.
@@ -56,4 +57,54 @@ pub fn json_of(compression: Int, items: [(Str, Int, Bool)]) -> Text {
     ((mean, weight, is_exact)) => "\{\"mean\":{mean},\"weight\":{weight},\"is_exact\":{is_exact}}"
   )
   "\{\"compression\":{compression},\"centroids\":[{parts.join(",")}]}"
+}
+
+// The numbers 1 to 400,000, which 400 workers have sent.
+pub fn from_workers() -> Digest {
+  trip = each(Trip.by_json, Trip.by_bytes)
+  var all = Digest.new()
+  for run in List.filled_by(400_000, i => F64(1 + 7919 * i % 400_000)).chunks(1000) {
+    all.merge(sent(digest_of(run), trip))
+  }
+
+  all
+}
+
+// The numbers 1 to 100, after a small merge that has put a heavy number on each side of them.
+pub fn between_heavy_ends() -> Digest {
+  var small = Digest.new()
+  for (value, weight) in [(-5.0, 500), (10.0, 1), (20.0, 1), (200.0, 500)] {
+    small.add(value, weight)
+  }
+
+  var digest = sent(digest_of(List.filled_by(100, i => F64(i + 1))), :by_bytes)
+  digest.merge(sent(small, :by_bytes))
+  digest
+}
+
+// Returns a digest as it's read from a version that didn't write ranges.
+pub fn without_ranges(digest: Digest) -> Digest {
+  json.decode<Digest>(json.encode(digest).replace(`"low"`, `"x"`).replace(`"high"`, `"y"`))
+}
+
+// There are few values and light weights, so that ties are common and the tails are near.
+pub type Few = Int where -6 <= it <= 6
+pub type Light = Int where 1 <= it <= 3
+
+pub type Shape = uniform | long_tail | two_peaks | rising | falling | closing_in | weighted
+
+pub fn samples_of(shape: Shape, count: Size) -> List<Sample> {
+  var rng = random.new(7)
+  List.filled_by(count, i => {
+    value = match shape {
+      :uniform | :weighted => rng.float()
+      :long_tail => (2.0 * rng.normal()).exp()
+      :two_peaks => rng.normal() + if rng.chance(0.3) { 1000.0 } else { 0.0 }
+      :rising => F64(i)
+      :falling => F64(-i)
+      :closing_in => F64(if i % 2 == 0 { count - i } else { i - count })
+    }
+
+    Sample { value, weight: if shape is :weighted { rng.between(1, 20) } else { 1 } }
+  })
 }

@@ -1,19 +1,21 @@
 // Compares the digest with a plain model that keeps every number, using only what a caller can.
 
-import json
 import random
 import tdigest { Bounds, Compression, Digest, Finite, Percent, to_percent }
-import ./helpers { Sample, Trip, VeryCoarse, is_within, sent, summary_of, weighted_digest_of }
+import ./helpers {
+  Few, Light, Sample, Shape, Trip, VeryCoarse, is_within, samples_of, sent, summary_of,
+  weighted_digest_of, without_ranges,
+}
 
 // The samples are in order of value.
-type Model { samples: List<Sample>, weight: Int }
+pub type Model { samples: List<Sample>, pub readonly weight: Int }
 
-fn model_of(samples: [Sample]) -> Model {
+pub fn model_of(samples: [Sample]) -> Model {
   kept = samples.filter(each => each.weight > 0).sorted_by(each => each.value)
   Model { samples: kept, weight: kept.sum(each => each.weight) }
 }
 
-fn Model.percentile(self, percent: Percent) -> F64 {
+pub fn Model.percentile(self, percent: Percent) -> F64 {
   var seen = 0
   for sample in @samples {
     seen += sample.weight
@@ -23,19 +25,19 @@ fn Model.percentile(self, percent: Percent) -> F64 {
   panic("the model is empty")
 }
 
-fn Model.share_below(self, value: F64) -> F64 {
+pub fn Model.share_below(self, value: F64) -> F64 {
   F64(@samples.sum(each => if each.value < value { each.weight } else { 0 })) / F64(@weight)
 }
 
-fn Model.count(self, value: F64) -> Int {
+pub fn Model.count(self, value: F64) -> Int {
   @samples.sum(each => if each.value <= value { each.weight } else { 0 })
 }
 
-fn Model.meets(self, percent: Percent, value: F64) -> Bool {
+pub fn Model.meets(self, percent: Percent, value: F64) -> Bool {
   percent == 0 or @percentile(percent) <= value
 }
 
-fn Model.trimmed_mean(self, from: Percent, to: Percent) -> F64 {
+pub fn Model.trimmed_mean(self, from: Percent, to: Percent) -> F64 {
   (start, end) = (F64(from) / 100.0 * F64(@weight), F64(to) / 100.0 * F64(@weight))
   var seen = 0.0, mean = 0.0
   for sample in @samples {
@@ -105,7 +107,7 @@ fn outline_at(digest: Digest, compression: Compression) -> List<(Int, F64, F64)>
 }
 
 // Shrinks a digest, and compares that with trying every compression from its own down.
-fn check_shrink(edit digest: Digest, most: Int) {
+pub fn check_shrink(edit digest: Digest, most: Int) {
   before = copy digest
   for compression in reverse 1..=before.compression {
     expected = outline_at(before, compression)
@@ -192,10 +194,6 @@ test "merging keeps the mean, however heavy the numbers are" (
     .is_near(model.trimmed_mean(0, 100), 1e-9)
 }
 
-// There are few values and light weights, so that ties are common and the tails are near.
-type Few = Int where -6 <= it <= 6
-type Light = Int where 1 <= it <= 3
-
 test "the rarest numbers are never blurred, and a blurred one never passes for exact" (
   compression: VeryCoarse,
   batches: [List<(Few, Light)>],
@@ -281,7 +279,7 @@ test "each centroid's range is exactly that of the numbers in it" (
 
 // Checks that bounds are the answers at each end of the ranges, and hold the truth and the
 // estimate.
-fn check_bounds(digest: Digest, model: Model, percents: [Percent], values: [F64]) {
+pub fn check_bounds(digest: Digest, model: Model, percents: [Percent], values: [F64]) {
   if model.weight == 0 { return }
   summary = summary_of(digest)
   found = digest.centroids()
@@ -341,11 +339,6 @@ test "bounds hold for any floats, through adds, merges and trips through JSON or
   check_bounds(digest, model, percents, thresholds + [-F64.infinity(), F64.infinity()])
 }
 
-// Returns a digest as it's read from a version that didn't write ranges.
-fn without_ranges(digest: Digest) -> Digest {
-  json.decode<Digest>(json.encode(digest).replace(`"low"`, `"x"`).replace(`"high"`, `"y"`))
-}
-
 test "bounds hold through ties and overlaps, at any weight, and if some senders have no ranges" (
   compression: VeryCoarse,
   batches: [(List<(Few, Light)>, Trip, Bool)],
@@ -395,41 +388,6 @@ test "answers take in every small merge, even of blurred centroids that tie with
     expect result.weight == received.sum(sample => sample.weight)
     check_bounds(result, model_of(received), [1, 25, 99], [])
   }
-}
-
-test "a digest shrinks to each size as the model does, and its bounds still hold" (
-  compression: VeryCoarse,
-  pairs: [(i8, Light)],
-  is_heavy: Bool,
-  has_ranges: Bool,
-) {
-  unit = if is_heavy { Int.max_value() / (1 + 3 * pairs.size) } else { 1 }
-  samples = pairs.map(((value, weight)) => Sample { value: F64(value), weight: unit * weight })
-  made = weighted_digest_of(samples, compression * compression)
-  full = if has_ranges { made } else { without_ranges(made) }
-  for most in 2..=full.centroids().size {
-    var digest = copy full
-    check_shrink(edit digest, most)
-    check_bounds(sent(digest, :by_bytes), model_of(samples), [10, 90], [])
-  }
-}
-
-type Shape = uniform | long_tail | two_peaks | rising | falling | closing_in | weighted
-
-fn samples_of(shape: Shape, count: Size) -> List<Sample> {
-  var rng = random.new(7)
-  List.filled_by(count, i => {
-    value = match shape {
-      :uniform | :weighted => rng.float()
-      :long_tail => (2.0 * rng.normal()).exp()
-      :two_peaks => rng.normal() + if rng.chance(0.3) { 1000.0 } else { 0.0 }
-      :rising => F64(i)
-      :falling => F64(-i)
-      :closing_in => F64(if i % 2 == 0 { count - i } else { i - count })
-    }
-
-    Sample { value, weight: if shape is :weighted { rng.between(1, 20) } else { 1 } }
-  })
 }
 
 // An error is measured in rank, as a part of the distance to the nearer end.
@@ -484,18 +442,4 @@ test "a few repeated values come back as themselves, away from the steps between
   summary = summary_of(weighted_digest_of(samples))
   percents: List<Percent> = [1, 10, 30, 50, 70, 90, 99]
   expect percents.map(p => summary.percentile(p)) == [0.0, 0.0, 100.0, 200.0, 300.0, 400.0, 400.0]
-}
-
-test "digests that were shrunk to different compressions merge into one of the lowest" {
-  samples = samples_of(each(Shape.all), 20_000)
-  var hours: List<Digest> = [
-    weighted_digest_of(samples[..1000]),
-    weighted_digest_of(samples[1000..]),
-  ]
-  for edit hour in hours { check_shrink(edit hour, 100) }
-  expect hours[0].merge(hours[1]) fails :too_coarse
-
-  var day = Digest.new(hours.map(hour => hour.compression).min() else 100)
-  for hour in hours { day.merge(hour) }
-  check_bounds(day, model_of(samples), [0.1, 1, 10, 90, 99, 99.9], [])
 }
