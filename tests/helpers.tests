@@ -108,3 +108,10 @@ pub fn samples_of(shape: Shape, count: Size) -> List<Sample> {
     Sample { value, weight: if shape is :weighted { rng.between(1, 20) } else { 1 } }
   })
 }
+
+// A single number arrives inside a centroid that has already merged.
+pub fn overlapping() -> Digest {
+  var digest = sent(digest_of([0.0, 10.0, 90.0, 100.0], 1), each(Trip.by_json, Trip.by_bytes))
+  digest.merge(digest_of([20.0], 1))
+  digest
+}

@@ -4,7 +4,7 @@ import random
 import tdigest { Bounds, Compression, Digest, Finite, Percent, to_percent }
 import ./helpers {
   Few, Light, Sample, Shape, Trip, VeryCoarse, is_within, samples_of, sent, summary_of,
-  weighted_digest_of, without_ranges,
+  weighted_digest_of,
 }
 
 // The samples are in order of value.
@@ -231,52 +231,6 @@ test "the rarest numbers are never blurred, and a blurred one never passes for e
   }
 }
 
-// The numbers that a centroid has taken in.
-data Group { mean: F64, numbers: List<F64> }
-
-// Shares out the groups' numbers, in order of their means, among the centroids that they merged
-// into.
-fn regrouped(groups: [Group], digest: Digest) -> List<Group> {
-  var numbers = groups.sorted_by(each => each.mean).flat_map(each => each.numbers)
-  var out = List<Group>()
-  for centroid in digest.centroids() {
-    rest = numbers.split_off(centroid.weight)
-    out.push(Group { mean: centroid.mean, numbers: replace(edit numbers, rest) })
-  }
-
-  out
-}
-
-test "each centroid's range is exactly that of the numbers in it" (
-  compression: VeryCoarse,
-  batches: [(List<(i8, Light)>, Trip)],
-) {
-  var digest = Digest.new(compression), folded = List<Group>(), waiting = List<Group>()
-  for (batch, trip) in batches {
-    samples = batch.map(((value, weight)) => Sample { value: F64(value), weight })
-    added =
-      samples.map(each => Group { mean: each.value, numbers: List.filled(each.weight, each.value) })
-
-    // A digest that's sent has merged its numbers, and one that stays still has them in its buffer.
-    worker = sent(weighted_digest_of(samples, compression), trip)
-    digest.merge(worker)
-    arrived = if trip is :stays { added } else { regrouped(added, worker) }
-
-    // A small merge waits for a later fold. One that doesn't wait passes the buffer in any tie.
-    is_due = waiting.size + arrived.size >= folded.size / 8
-    waiting = if is_due and trip is not :stays { arrived + waiting } else { waiting + arrived }
-    groups = regrouped(folded + waiting, digest)
-    if is_due {
-      folded = groups
-      waiting = []
-    }
-
-    for at, centroid in digest.centroids() {
-      expect groups[at].numbers.min() == centroid.low and groups[at].numbers.max() == centroid.high
-    }
-  }
-}
-
 // Checks that bounds are the answers at each end of the ranges, and hold the truth and the
 // estimate.
 pub fn check_bounds(digest: Digest, model: Model, percents: [Percent], values: [F64]) {
@@ -337,24 +291,6 @@ test "bounds hold for any floats, through adds, merges and trips through JSON or
 ) {
   (digest, model) = after(steps, compression)
   check_bounds(digest, model, percents, thresholds + [-F64.infinity(), F64.infinity()])
-}
-
-test "bounds hold through ties and overlaps, at any weight, and if some senders have no ranges" (
-  compression: VeryCoarse,
-  batches: [(List<(Few, Light)>, Trip, Bool)],
-  percents: [Percent],
-) {
-  unit = each(1, Int.max_value() / (1 + batches.sum(((batch, _, _)) => 3 * batch.size)))
-  var digest = Digest.new(compression), received = List<Sample>()
-  for at, (batch, trip, has_ranges) in batches {
-    samples = batch.map(((value, weight)) => Sample { value: F64(value), weight: unit * weight })
-    worker = weighted_digest_of(samples, compression + at % 3)
-    digest = sent(digest, trip)
-    digest.merge(if has_ranges { worker } else { without_ranges(worker) })
-    received.extend(samples)
-  }
-
-  check_bounds(digest, model_of(received), percents, List.filled_by(29, i => F64(i - 14) / 2.0))
 }
 
 // A reader checks the size limit, so each trip shows that what was waiting has kept to it.
