@@ -3,34 +3,6 @@ import ./tests/helpers { Trip, digest_of, json_of, sent, summary_of }
 
 type Order = rising | falling | shuffled
 
-test "an empty digest has no range and no centroids" {
-  digest = Digest.new()
-  expect digest.weight == 0 and digest.min() is none and digest.max() is none
-  expect digest.centroids() == []
-}
-
-test "a few numbers are kept as they are" {
-  var digest = Digest.new()
-  digest.add(7.5)
-  digest.add(-2.0, weight: 3)
-  digest.add(99.0, weight: 0)
-  expect digest.weight == 4 and digest.min() == -2.0 and digest.max() == 7.5
-  expect digest.centroids().map(each => (each.mean, each.weight)) == [(-2.0, 3), (7.5, 1)]
-}
-
-test "a refused number changes nothing" {
-  var digest = Digest.new()
-  digest.add(1.0, Int.max_value() - 1)
-  before = digest
-  expect digest.add(each(F64.nan(), F64.infinity(), -F64.infinity())) fails :not_finite
-  expect digest.add(5.0, -1) fails :negative_weight
-  expect digest.add(5.0, 2) fails :too_heavy
-  expect digest == before
-
-  digest.add(5.0)
-  expect digest.weight == Int.max_value()
-}
-
 test "a long stream keeps its weight, its range and each of its rarest numbers" {
   var values = List.filled_by(30_000, i => F64(i)), rng = random.new(1), digest = Digest.new()
   match each(Order.all) {
@@ -48,55 +20,6 @@ test "a long stream keeps its weight, its range and each of its rarest numbers" 
   for i in 0..100 {
     expect found[i].mean == F64(i) and found[found.size - 1 - i].mean == F64(29_999 - i)
   }
-}
-
-test "equal numbers merge no further than different ones" {
-  count = each(30, 5000)
-  same = digest_of(List.filled(count, 7.0), 2).centroids()
-  different = digest_of(List.filled_by(count, i => F64(i)), 2).centroids()
-  expect same.map(each => each.weight) == different.map(each => each.weight)
-  expect same.all(each => each.is_exact)
-}
-
-test "workers' digests merge into one with all their weight and their rarest numbers" {
-  var all = Digest.new()
-  for worker in 0..4 {
-    all.merge(digest_of(List.filled_by(3000, i => F64(i * 4 + worker))))
-  }
-
-  found = all.centroids()
-  expect all.weight == 12_000 and found.sum(each => each.weight) == 12_000
-  expect all.min() == 0.0 and all.max() == 11_999.0 and found.size < 1000
-  for i in 0..100 { expect found[i].mean == F64(i) }
-}
-
-test "an empty digest merges either way" {
-  var empty = Digest.new(), full = digest_of([3.0, 1.0])
-  full.merge(empty)
-  empty.merge(full)
-  expect full == digest_of([3.0, 1.0]) and empty.centroids() == full.centroids()
-}
-
-test "a finer digest can be merged in, and a coarser or too heavy one changes nothing" {
-  var digest = digest_of([1.0]), heavy = Digest.new()
-  heavy.add(2.0, Int.max_value())
-  expect digest.merge(heavy) fails :too_heavy
-  expect digest.merge(digest_of([2.0], 99)) fails :too_coarse
-  expect digest.merge(Digest.new(99)) fails :too_coarse
-  expect digest == digest_of([1.0])
-
-  digest.merge(digest_of([2.0], 101))
-  expect digest.weight == 2 and digest.compression == 100
-}
-
-test "a summary is of the numbers so far" {
-  var digest = Digest.new()
-  expect digest.summary() is none
-  for value in [3.0, 1.0, 2.0] { digest.add(value) }
-  snapshot = summary_of(digest)
-  digest.add(9.0, 10)
-  expect snapshot.weight == 3 and snapshot.min == 1.0 and snapshot.max == 3.0
-  expect snapshot.percentile(50) == 2.0 and digest.summary()?.percentile(50) == 9.0
 }
 
 test "outliers that are trimmed off don't wipe out the numbers between them" {

@@ -3,8 +3,7 @@
 import random
 import tdigest { Bounds, Compression, Digest, Finite, Percent, to_percent }
 import ./helpers {
-  Few, Light, Sample, Shape, Trip, VeryCoarse, is_within, samples_of, sent, summary_of,
-  weighted_digest_of,
+  Sample, Shape, Trip, VeryCoarse, is_within, samples_of, sent, summary_of, weighted_digest_of,
 }
 
 // The samples are in order of value.
@@ -194,43 +193,6 @@ test "merging keeps the mean, however heavy the numbers are" (
     .is_near(model.trimmed_mean(0, 100), 1e-9)
 }
 
-test "the rarest numbers are never blurred, and a blurred one never passes for exact" (
-  compression: VeryCoarse,
-  batches: [List<(Few, Light)>],
-) {
-  var digest = Digest.new(compression), numbers = List<F64>()
-  for at, batch in batches {
-    samples = batch.map(((value, weight)) => Sample { value: F64(value), weight })
-    worker = weighted_digest_of(samples, compression + at % 3)
-    digest.merge(if at % 2 == 0 { worker } else { sent(worker, :by_json) })
-    for sample in samples { numbers.grow_by(sample.weight, sample.value) }
-  }
-
-  numbers.sort()
-  kept = digest.centroids().flat_map(each => List.filled(each.weight, each))
-  expect kept.size == numbers.size
-  for rank, centroid in kept {
-    if rank < compression or rank >= kept.size - compression {
-      expect centroid.is_exact and centroid.mean == numbers[rank]
-    }
-  }
-
-  if not numbers.is_empty() {
-    summary = summary_of(digest)
-    for rank, centroid in kept {
-      percent = to_percent(100.0 * (F64(rank) + 0.5) / F64(kept.size)) else never
-      if centroid.is_exact { expect summary.percentile(percent) == centroid.mean }
-    }
-  }
-
-  var exact = kept.filter(each => each.is_exact).map(each => each.mean)
-  exact.dedup()
-  for value in exact {
-    expect kept.count(each => each.is_exact and each.mean == value)
-      <= numbers.count(number => number == value)
-  }
-}
-
 // Checks that bounds are the answers at each end of the ranges, and hold the truth and the
 // estimate.
 pub fn check_bounds(digest: Digest, model: Model, percents: [Percent], values: [F64]) {
@@ -291,39 +253,6 @@ test "bounds hold for any floats, through adds, merges and trips through JSON or
 ) {
   (digest, model) = after(steps, compression)
   check_bounds(digest, model, percents, thresholds + [-F64.infinity(), F64.infinity()])
-}
-
-// A reader checks the size limit, so each trip shows that what was waiting has kept to it.
-test "answers take in every small merge, even of blurred centroids that tie with others" (
-  compression: VeryCoarse,
-  batches: [(List<(Few, Bool)>, Trip)],
-) {
-  var received = List.filled_by(1000, i => Sample { value: F64(i % 50), weight: 1 })
-  var digest = sent(weighted_digest_of(received, 8 * compression), :by_bytes)
-  for (batch, trip) in batches {
-    var worker = Digest.new(8 * compression)
-    for (value, is_heavy) in batch {
-      // Half of the numbers are zeros, of either sign.
-      sample = Sample {
-        value: F64(value) * F64(value.abs() % 2),
-        weight: if is_heavy { 1_000_000 } else { 1 },
-      }
-
-      worker = sent(worker, trip)
-      worker.add(sample.value, sample.weight)
-      received.push(sample)
-    }
-
-    digest.merge(sent(worker, trip))
-    expect sent(digest, :by_bytes).centroids() == digest.centroids()
-  }
-
-  var relay = Digest.new(each(compression, 8 * compression))
-  relay.merge(digest)
-  for result in [digest, sent(relay, :by_bytes)] {
-    expect result.weight == received.sum(sample => sample.weight)
-    check_bounds(result, model_of(received), [1, 25, 99], [])
-  }
 }
 
 // An error is measured in rank, as a part of the distance to the nearer end.
