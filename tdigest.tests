@@ -1,5 +1,7 @@
+// Tests that look at a digest's private fields. Those that don't need to are in tests/.
+
 import random
-import ./tests/helpers { Trip, digest_of, json_of, sent, summary_of }
+import ./tests/helpers { Trip, digest_of, json_of, sent }
 
 type Order = rising | falling | shuffled
 
@@ -21,15 +23,6 @@ test "a long stream keeps its weight, its range and each of its rarest numbers" 
     expect found[i].mean == F64(i) and found[found.size - 1 - i].mean == F64(29_999 - i)
   }
 }
-
-test "outliers that are trimmed off don't wipe out the numbers between them" {
-  summary = summary_of(digest_of([-1e18, 1.0, 3.0, 1e18], 1))
-  expect summary.trimmed_mean(25, 75) == 2.0 and summary.mean() == 1.0
-}
-
-expect to_percent(99.9) == 99.9 and to_percent(100.0 / 3.0) == 33.333333333333
-expect to_percent(200.0 / 3.0) == 66.666666666667 and to_percent(0.3) == 0.3
-expect [-0.1, 100.1, 1e300, F64.nan()].all(value => to_percent(value) is none)
 
 test "a coordinator stays small, however many digests it's sent" {
   trip = each(Trip.stays, Trip.by_json)  // A digest that was sent has no buffer.
@@ -76,13 +69,4 @@ test "centroids from outside that could have merged are merged by the next fold"
   var all = Digest.new(2)
   all.merge(json.decode<Digest>(json_of(2, List.filled(30, ("7", 1, true)))))
   expect all.folded.map(each => each.weight) == [1, 1, 2, 4, 8, 7, 3, 2, 1, 1]
-}
-
-test "readings of a steady frequency have their median and their mean in the middle" {
-  hertz = 9_192_631_770.0
-  var digest = Digest.new(), rng = random.new(1)
-  for _ in 0..1_000_000 { digest.add(hertz + 0.01 * rng.float()) }
-  summary = summary_of(digest)
-  expect (summary.percentile(50) - hertz).is_near(0.005, 0.00005)
-  expect (summary.mean() - hertz).is_near(0.005, 0.00003)
 }

@@ -2,7 +2,10 @@
 
 import random
 import tdigest { Digest, Percent }
-import ./helpers { Coarse, Shift, Trip, sent, summary_of }
+import ./helpers {
+  Coarse, Sample, Shape, Shift, Trip, samples_of, sent, summary_of, weighted_digest_of,
+}
+import ./model { model_of }
 
 // Each whole number from 0 to 999 comes once in every 1,000.
 fn scattered(i: Int) -> F64 { F64(7919 * i % 1000) }
@@ -119,5 +122,31 @@ test "percentiles are about as close far from zero as they are near it" {
   percents: List<Percent> = [1, 10, 25, 50, 75, 90, 99]
   for percent in percents {
     expect grid.steps_to(far_off.percentile(percent)).is_near(near_zero.percentile(percent), 3.0)
+  }
+}
+
+test "readings of a steady frequency have their median and their mean in the middle" {
+  hertz = 9_192_631_770.0
+  var digest = Digest.new(), rng = random.new(1)
+  for _ in 0..1_000_000 { digest.add(hertz + 0.01 * rng.float()) }
+  summary = summary_of(digest)
+  expect (summary.percentile(50) - hertz).is_near(0.005, 0.00005)
+  expect (summary.mean() - hertz).is_near(0.005, 0.00003)
+}
+
+test "estimates are close, however far from zero the numbers are" {
+  offset = each(1.0, -1.0) * each(1e6, 1e9, 1e11, 1e12, 1e13)
+  samples = samples_of(each(Shape.uniform, Shape.weighted), 100_000)
+    .map(each => Sample { ..each, value: offset + each.value })
+  summary = summary_of(weighted_digest_of(samples))
+
+  // The model is kept near zero, where its own rounding doesn't matter.
+  model = model_of(samples.map(each => Sample { ..each, value: each.value - offset }))
+
+  // The numbers cover a range of 1, so the largest centroid covers about 0.01.
+  percents: List<Percent> = [1, 10, 25, 50, 75, 90, 99, 100]
+  for percent in percents {
+    expect (summary.percentile(percent) - offset).is_near(model.percentile(percent), 0.01)
+    expect (summary.bottom_mean(percent) - offset).is_near(model.trimmed_mean(0, percent), 0.005)
   }
 }
