@@ -1,8 +1,12 @@
 // Centroids, and the rule for when neighbors may merge.
 
 import ./floats { Finite, Precise, blend_precisely, order_key }
-import ./ranges { encloses, encloses_at }
 import ./shrinking { merging, size_at, sizes_rise }
+import ./specs/limit { fits_at, has_at_rank, is_compact, keeps_detail, pair_fits_at, within_limit }
+import ./specs/ranges { encloses, encloses_at, is_inside, is_inside_ends }
+import ./specs/records {
+  agree_to, all_on_one_side, exact_weight, stands_for, weight_from, weight_up_to,
+}
 
 pub type Weight = Int where it >= 1
 
@@ -304,167 +308,12 @@ pub fn checked_weight(items: [Centroid], compression: Compression) -> Int? {
   total
 }
 
-// The claims are written in terms of these definitions.
+// Nearly every claim uses these two definitions. The others are in specs/.
 
 pub spec fn weight_of(items: [Centroid]) -> Int { items.sum(item => item.weight) }
-
-// The weight that the centroids say is at exactly this value.
-pub spec fn exact_weight(items: [Centroid], value: F64) -> Int {
-  items.sum(item => if item.is_exact and item.mean == value { item.weight } else { 0 })
-}
-
-pub spec fn weight_up_to(items: [Centroid], value: F64) -> Int {
-  items.sum(item => if item.mean <= value { item.weight } else { 0 })
-}
-
-pub spec fn weight_from(items: [Centroid], value: F64) -> Int {
-  items.sum(item => if item.mean >= value { item.weight } else { 0 })
-}
-
-// Whether two weights are equal, or both reach the limit.
-pub spec fn agree_to(limit: Int, a: Int, b: Int) -> Bool { min(a, limit) == min(b, limit) }
-
-// Whether the kept centroids are a fair record of those that were given. A blurred number never
-// passes for an exact one, and at each end, this much of the weight is just where it was.
-pub spec fn stands_for(kept: [Centroid], given: [Centroid], tail: Int) -> Bool {
-  opaque
-
-  every value: Finite {
-    exact_weight(kept, value) <= exact_weight(given, value)
-      and agree_to(tail, weight_up_to(kept, value), weight_up_to(given, value))
-      and agree_to(tail, weight_from(kept, value), weight_from(given, value))
-  }
-}
 
 pub spec fn in_order(items: [Centroid]) -> Bool {
   every j in 0..items.size {
     every i in 0..j { items[i].mean <= items[j].mean }
   }
-}
-
-pub spec fn within_limit(weight: Int, below: Int, above: Int, compression: Int) -> Bool {
-  weight * compression <= 2 * below and weight * compression <= 2 * above
-}
-
-pub spec fn fits_at(items: [Centroid], at: Int, total: Int, compression: Int) -> Bool {
-  require 0 <= at < items.size
-
-  below = weight_of(items[..at])
-  weight = items[at].weight
-  within_limit(weight, below, total - below - weight, compression)
-}
-
-// Whether every centroid that blurs different numbers together is within the limit at its rank.
-pub spec fn keeps_detail(items: [Centroid], compression: Int) -> Bool {
-  every at in 0..items.size {
-    items[at].is_exact or fits_at(items, at, weight_of(items), compression)
-  }
-}
-
-// Whether each kept centroid, exact or not, is within the limit at its rank or is as it was given.
-pub spec fn merged_within_limit(kept: [Centroid], given: [Centroid], compression: Int) -> Bool {
-  every at in 0..kept.size {
-    fits_at(kept, at, weight_of(kept), compression)
-      or any item in given { identical(item, kept[at]) }
-  }
-}
-
-// Whether the centroid at this index and the one before it would be within the limit together.
-pub spec fn pair_fits_at(items: [Centroid], at: Int, total: Int, compression: Int) -> Bool {
-  require 1 <= at < items.size
-
-  below = weight_of(items[..at - 1])
-  weight = items[at - 1].weight + items[at].weight
-  within_limit(weight, below, total - below - weight, compression)
-}
-
-// Whether no neighbors are left that could have merged.
-pub spec fn is_compact(items: [Centroid], compression: Int) -> Bool {
-  every at in 1..items.size { not pair_fits_at(items, at, weight_of(items), compression) }
-}
-
-// Whether the list has this centroid, with exactly this much weight before it.
-pub spec fn has_at_rank(items: [Centroid], centroid: Centroid, rank: Int) -> Bool {
-  any at in 0..items.size {
-    identical(items[at], centroid) and weight_of(items[..at]) == rank
-  }
-}
-
-pub spec fn is_inside(items: [Centroid], low: F64, high: F64) -> Bool {
-  every item in items { low <= item.low and item.high <= high }
-}
-
-// Whether no centroid reaches past the first one's mean, or the last one's.
-pub spec fn is_inside_ends(items: [Centroid]) -> Bool {
-  items.size == 0 or is_inside(items, items[0].mean, items[items.size - 1].mean)
-}
-
-// Whether these are the lowest and the highest mean in the list, and no centroid reaches past them.
-pub spec fn has_range(items: [Centroid], low: F64, high: F64) -> Bool {
-  is_inside(items, low, high)
-    and (any item in items { item.mean == low })
-    and any item in items { item.mean == high }
-}
-
-// Once a list is in order, its range is at its ends.
-pub proof fn ends_are_range(ordered: [Centroid], items: [Centroid], low: F64, high: F64) {
-  require in_order(ordered), is_permutation(ordered, items)
-
-  claim if has_range(items, low, high) {
-    ordered.size > 0
-      and ordered[0].mean == low
-      and ordered[ordered.size - 1].mean == high
-      and is_inside_ends(ordered)
-  }
-}
-
-// Centroids that are all on one side of a border count in full from any value beyond it.
-pub proof fn all_on_one_side(items: [Centroid], border: Finite) {
-  claim if every item in items { item.mean <= border } {
-    every value: Finite {
-      if border <= value { weight_up_to(items, value) == weight_of(items) }
-    }
-  }
-
-  claim if every item in items { item.mean >= border } {
-    every value: Finite {
-      if border >= value { weight_from(items, value) == weight_of(items) }
-    }
-  }
-}
-
-pub proof fn order_is_ignored(a: [Centroid], b: [Centroid], tail: Int) {
-  require is_permutation(a, b)
-
-  claim stands_for(a, b, tail)
-}
-
-// The claims on `add` and `merge` are about one call. This carries them through any number: what
-// stands for two fair records together also stands for all that those two were given.
-pub proof fn records_combine(
-  kept: [Centroid],
-  a: [Centroid],
-  given_a: [Centroid],
-  b: [Centroid],
-  given_b: [Centroid],
-  tail: Int,
-  longer_tail: Int,
-) {
-  require stands_for(a, given_a, tail), stands_for(b, given_b, longer_tail), tail <= longer_tail
-  require stands_for(kept, a + b, tail)
-
-  claim stands_for(kept, given_a + given_b, tail)
-}
-
-// The same for a shrink, which leaves a record of a record, with shorter tails.
-pub proof fn records_chain(
-  a: [Centroid],
-  b: [Centroid],
-  c: [Centroid],
-  tail: Int,
-  longer_tail: Int,
-) {
-  require stands_for(a, b, tail), stands_for(b, c, longer_tail), tail <= longer_tail
-
-  claim stands_for(a, c, tail)
 }

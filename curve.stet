@@ -8,7 +8,7 @@
 import math { ExactSum }
 import ./centroids { Centroid, in_order, weight_of }
 import ./floats { Finite, blend, interpolate, interpolate_rises, locate, locate_rises }
-import ./ranges { is_under, possibly_under, surely_under }
+import ./specs/ranges { is_under, possibly_under, surely_under }
 import ./sums { Sum }
 
 // It's a decimal so that 99.9% of 1,000 is exactly 999, and never a rounding error past it.

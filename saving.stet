@@ -1,10 +1,9 @@
 // Centroids as they're written and read. Earlier versions wrote them without their ranges.
 
-import ./centroids {
-  Centroid, Weight, in_order, is_compact, is_inside_ends, keeps_detail, weight_of,
-}
+import ./centroids { Centroid, Weight, in_order, weight_of }
 import ./floats { Finite }
-import ./ranges { encloses }
+import ./specs/limit { is_compact, keeps_detail }
+import ./specs/ranges { encloses, is_inside_ends }
 
 pub data SavedCentroid {
   mean: Finite,

@@ -1,7 +1,8 @@
 // How many centroids each compression leaves, and why a shrink can search for one by halves.
 // Nothing here runs.
 
-import ./centroids { Centroid, Compression, is_compact, weight_of, within_limit }
+import ./centroids { Centroid, Compression, weight_of }
+import ./specs/limit { is_compact, within_limit }
 
 // The number of centroids that are left after neighbors merge, from the lowest up.
 pub spec fn size_at(items: [Centroid], compression: Int) -> Int {

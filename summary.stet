@@ -3,13 +3,13 @@
 // An estimate is read from a curve through the centroids' means. Its bounds are the same question's
 // answers with every centroid's numbers all at its lowest, and all at its highest.
 
-import ./centroids { Centroid, in_order, is_inside_ends, point, sorted_by_mean, weight_of }
+import ./centroids { Centroid, in_order, point, sorted_by_mean, weight_of }
 import ./curve {
   Curve, Percent, Threshold, answers_from_weights, curve_of, ends_surround, exact_value,
-  has_percentile, higher_ranks, is_enough, lower_values, ranks_rise, reaches, share_of, shares_rise,
+  has_percentile, higher_ranks, is_enough, lower_values, ranks_rise, reaches, shares_rise,
   values_rise,
 }
-import ./ranges { encloses, encloses_at, possibly_under, surely_under }
+import ./specs/ranges { encloses, encloses_at, is_inside_ends, possibly_under, surely_under }
 
 // The true answer is from `lower` to `upper`, and may be either of them.
 pub data Bounds<T> { lower: T, upper: T }

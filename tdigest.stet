@@ -8,18 +8,22 @@ must only panic explicitly
 import bytes { Bytes }
 import json { Json }
 import ./centroids {
-  checked_weight, compress, ends_are_range, has_range, highest_compression, in_order, interleave,
-  is_compact, is_inside, is_inside_ends, keeps_detail, merged_within_limit, sorted_by_mean,
-  order_is_ignored, point, records_chain, stands_for, weight_of,
+  checked_weight, compress, highest_compression, in_order, interleave, point, sorted_by_mean,
+  weight_of,
 }
 import ./curve
 import ./floats
-import ./ranges { encloses, enclosures_chain, reordering_encloses }
 import ./saving { residues_are_ignored, restored, restores_saved, to_saved }
 import ./shrinking { compact_stays, size_at }
-import ./size { compact_is_short }
+import ./specs/limit { is_compact, keeps_detail, merged_within_limit }
+import ./specs/ranges {
+  encloses, enclosures_chain, ends_are_range, has_range, is_inside, is_inside_ends,
+  reordering_encloses,
+}
+import ./specs/records { order_is_ignored, records_chain, stands_for }
+import ./specs/size { compact_is_short }
+import ./specs/waiting { can_wait, ordered_can_wait, sorting_keeps_detail, wait_together }
 import ./summary { summarize }
-import ./waiting { can_wait, ordered_can_wait, sorting_keeps_detail, wait_together }
 
 pub type PercentDigits = curve.PercentDigits
 

@@ -1,6 +1,6 @@
 // What centroids' ranges say for certain about their numbers. Nothing here runs.
 
-import ./centroids { Centroid }
+import ../centroids { Centroid, in_order }
 
 // Whether a number is below a value, or with `or_at`, at or below it.
 pub spec fn is_under(number: F64, value: F64, or_at: Bool) -> Bool {
@@ -55,4 +55,32 @@ pub proof fn enclosures_chain(a: [Centroid], b: [Centroid], c: [Centroid]) {
   require encloses(a, b), encloses(b, c)
 
   claim encloses(a, c)
+}
+
+pub spec fn is_inside(items: [Centroid], low: F64, high: F64) -> Bool {
+  every item in items { low <= item.low and item.high <= high }
+}
+
+// Whether no centroid reaches past the first one's mean, or the last one's.
+pub spec fn is_inside_ends(items: [Centroid]) -> Bool {
+  items.size == 0 or is_inside(items, items[0].mean, items[items.size - 1].mean)
+}
+
+// Whether these are the lowest and the highest mean in the list, and no centroid reaches past them.
+pub spec fn has_range(items: [Centroid], low: F64, high: F64) -> Bool {
+  is_inside(items, low, high)
+    and (any item in items { item.mean == low })
+    and any item in items { item.mean == high }
+}
+
+// Once a list is in order, its range is at its ends.
+pub proof fn ends_are_range(ordered: [Centroid], items: [Centroid], low: F64, high: F64) {
+  require in_order(ordered), is_permutation(ordered, items)
+
+  claim if has_range(items, low, high) {
+    ordered.size > 0
+      and ordered[0].mean == low
+      and ordered[ordered.size - 1].mean == high
+      and is_inside_ends(ordered)
+  }
 }

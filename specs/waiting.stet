@@ -1,10 +1,9 @@
 // Why centroids can wait in a buffer, in no order, and still be within the size limit once they're
 // sorted. Nothing here runs.
 
-import ./centroids {
-  Centroid, Compression, all_on_one_side, fits_at, in_order, keeps_detail, weight_from, weight_of,
-  weight_up_to, within_limit,
-}
+import ../centroids { Centroid, Compression, in_order, weight_of }
+import ./limit { fits_at, keeps_detail, within_limit }
+import ./records { all_on_one_side, weight_from, weight_up_to }
 
 // Whether each blurred centroid is within the limit, counting only the weight that a stable sort
 // will leave on the same side of it.

@@ -3,7 +3,8 @@
 // Two neighbors that couldn't merge are heavy, compared with the weight beyond them. So going in
 // from either end, the weight that's been passed doubles every `compression + 1` centroids or so.
 
-import ./centroids { Centroid, Compression, is_compact, pair_fits_at, weight_of }
+import ../centroids { Centroid, Compression, weight_of }
+import ./limit { is_compact, pair_fits_at }
 
 // The number of centroids grows only with the number of bits in the weight.
 pub proof fn compact_is_short(items: [Centroid], compression: Compression, bits: Int) {
