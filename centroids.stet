@@ -1,7 +1,7 @@
 // Centroids, and the rule for when neighbors may merge.
 
 import ./floats { Finite, Precise, blend_precisely, order_key }
-import ./shrinking { merging, size_at, sizes_rise }
+import ./specs/counting { merging, size_at }
 import ./specs/limit { fits_at, has_at_rank, is_compact, keeps_detail, pair_fits_at, within_limit }
 import ./specs/ranges { encloses, encloses_at, is_inside, is_inside_ends }
 import ./specs/records {
@@ -144,69 +144,6 @@ pub fn compress(items: [Centroid], total: Int, compression: Compression) -> List
   }
 
   out
-}
-
-// Whether `compress` would leave at most this many centroids, which only depends on their weights.
-fn leaves_at_most(items: [Centroid], total: Int, compression: Compression, most: Int) -> Bool {
-  proved require total == weight_of(items)
-
-  claim result == (size_at(items, compression) <= most)
-
-  var size = 0, below = 0, seen = 0
-  for at, item in items {
-    invariant seen == weight_of(items[..at]) and size <= at
-    invariant size == merging(items, at, compression).size
-    invariant below == merging(items, at, compression).below
-
-    if size > most {
-      prove every done in at..=items.size { merging(items, done, compression).size >= size }
-      return false
-    }
-
-    next = seen + item.weight
-    if at == 0 or not fits_limit(next - below, below, total - next, compression) {
-      size += 1
-      below = seen
-    }
-
-    seen = next
-  }
-
-  size <= most
-}
-
-// Returns the highest compression that leaves at most this many centroids, or none if even 1 leaves
-// more. The search stays below `too_fine`, which is known to leave more.
-pub fn highest_compression(
-  items: [Centroid],
-  total: Int,
-  most: Int,
-  too_fine: Compression,
-) -> Compression? {
-  proved require total == weight_of(items)
-  proved require size_at(items, too_fine) > most
-
-  claim (result is none) == (size_at(items, 1) > most)
-  claim if result is some(found) { found < too_fine and size_at(items, found) <= most }
-  claim every higher: Compression {
-    if higher > (result else 0) { size_at(items, higher) > most }
-  }
-
-  proof sizes_rise(items, 1)
-  if not leaves_at_most(items, total, 1, most) { return none }
-
-  // A higher compression never leaves fewer centroids, so the range can be halved.
-  var low: Compression = 1, high = too_fine
-  while high - low > 1 {
-    decreases high - low
-    invariant low < high <= too_fine and size_at(items, low) <= most < size_at(items, high)
-
-    middle = low + (high - low) / 2
-    if leaves_at_most(items, total, middle, most) { low = middle } else { high = middle }
-  }
-
-  proof sizes_rise(items, high)
-  low
 }
 
 // Sorting is most of the cost of adding a number, and it's faster by an integer key.

@@ -1,69 +1,70 @@
-// How many centroids each compression leaves, and why a shrink can search for one by halves.
-// Nothing here runs.
+// The search that `Digest.shrink` makes, for the highest compression that leaves few enough
+// centroids.
 
-import ./centroids { Centroid, Compression, weight_of }
-import ./specs/limit { is_compact, within_limit }
+import ./centroids { Centroid, Compression, fits_limit, weight_of }
+import ./specs/counting { merging, size_at, sizes_rise }
 
-// The number of centroids that are left after neighbors merge, from the lowest up.
-pub spec fn size_at(items: [Centroid], compression: Int) -> Int {
-  merging(items, items.size, compression).size
-}
-
-// How many centroids there are so far, and the weight before the last of them.
-pub spec data Progress { size: Int, below: Int }
-
-// How far merging has got after this many items.
-pub spec fn merging(items: [Centroid], done: Int, compression: Int) -> Progress {
-  require 0 <= done <= items.size
-  decreases done
-
-  claim 0 <= result.below <= weight_of(items[..done])
-
-  if done <= 1 { return Progress { size: done, below: 0 } }
-  so_far = merging(items, done - 1, compression)
-  seen = weight_of(items[..done])
-  if within_limit(seen - so_far.below, so_far.below, weight_of(items) - seen, compression) {
-    so_far
-  } else {
-    Progress { size: so_far.size + 1, below: weight_of(items[..done - 1]) }
-  }
-}
-
-// A higher compression never leaves fewer centroids.
-pub proof fn sizes_rise(items: [Centroid], compression: Compression) {
-  claim every higher: Compression {
-    if higher >= compression { size_at(items, higher) >= size_at(items, compression) }
-  } by {
-    coarser_stays_ahead(items, items.size, compression, higher)
-  }
-}
-
-// The lower compression has made fewer centroids, or else its last one started no earlier, and so
-// has room for whatever the other's has room for.
-proof fn coarser_stays_ahead(
+// Returns the highest compression that leaves at most this many centroids, or none if even 1 leaves
+// more. The search stays below `too_fine`, which is known to leave more.
+pub fn highest_compression(
   items: [Centroid],
-  done: Int,
-  lower: Compression,
-  higher: Compression,
-) {
-  require 0 <= done <= items.size, lower <= higher
-  decreases done
+  total: Int,
+  most: Int,
+  too_fine: Compression,
+) -> Compression? {
+  proved require total == weight_of(items)
+  proved require size_at(items, too_fine) > most
 
-  spec coarse = merging(items, done, lower)
-  spec fine = merging(items, done, higher)
+  claim (result is none) == (size_at(items, 1) > most)
+  claim if result is some(found) { found < too_fine and size_at(items, found) <= most }
+  claim every higher: Compression {
+    if higher > (result else 0) { size_at(items, higher) > most }
+  }
 
-  claim coarse.size < fine.size or (coarse.size == fine.size and coarse.below >= fine.below)
+  proof sizes_rise(items, 1)
+  if not leaves_at_most(items, total, 1, most) { return none }
 
-  if done > 1 { coarser_stays_ahead(items, done - 1, lower, higher) }
+  // A higher compression never leaves fewer centroids, so the range can be halved.
+  var low: Compression = 1, high = too_fine
+  while high - low > 1 {
+    decreases high - low
+    invariant low < high <= too_fine and size_at(items, low) <= most < size_at(items, high)
+
+    middle = low + (high - low) / 2
+    if leaves_at_most(items, total, middle, most) { low = middle } else { high = middle }
+  }
+
+  proof sizes_rise(items, high)
+  low
 }
 
-// If no neighbors could have merged, then none do.
-pub proof fn compact_stays(items: [Centroid], done: Int, compression: Compression) {
-  require is_compact(items, compression), 1 <= done <= items.size
-  decreases done
+// Whether `compress` would leave at most this many centroids. This repeats its walk for speed: the
+// count only depends on the weights, so there are no means to work out and no list to build. Both
+// are proved to agree with `size_at`, so neither can change without the other.
+fn leaves_at_most(items: [Centroid], total: Int, compression: Compression, most: Int) -> Bool {
+  proved require total == weight_of(items)
 
-  claim merging(items, done, compression).size == done
-  claim merging(items, done, compression).below == weight_of(items[..done - 1])
+  claim result == (size_at(items, compression) <= most)
 
-  if done > 1 { compact_stays(items, done - 1, compression) }
+  var size = 0, below = 0, seen = 0
+  for at, item in items {
+    invariant seen == weight_of(items[..at]) and size <= at
+    invariant size == merging(items, at, compression).size
+    invariant below == merging(items, at, compression).below
+
+    if size > most {
+      prove every done in at..=items.size { merging(items, done, compression).size >= size }
+      return false
+    }
+
+    next = seen + item.weight
+    if at == 0 or not fits_limit(next - below, below, total - next, compression) {
+      size += 1
+      below = seen
+    }
+
+    seen = next
+  }
+
+  size <= most
 }

@@ -8,13 +8,13 @@ must only panic explicitly
 import bytes { Bytes }
 import json { Json }
 import ./centroids {
-  checked_weight, compress, highest_compression, in_order, interleave, point, sorted_by_mean,
-  weight_of,
+  checked_weight, compress, in_order, interleave, point, sorted_by_mean, weight_of,
 }
 import ./curve
 import ./floats
 import ./saving { residues_are_ignored, restored, restores_saved, to_saved }
-import ./shrinking { compact_stays, size_at }
+import ./shrinking { highest_compression }
+import ./specs/counting { compact_stays, size_at }
 import ./specs/limit { is_compact, keeps_detail, merged_within_limit }
 import ./specs/ranges {
   encloses, enclosures_chain, ends_are_range, has_range, is_inside, is_inside_ends,
