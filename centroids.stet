@@ -13,22 +13,24 @@ pub type Weight = Int where it >= 1
 // A higher compression keeps more centroids, and so gives closer estimates.
 pub type Compression = Int where it >= 1
 
-// A cluster of numbers, from its lowest to its highest. It's exact if they're all equal to its
-// mean.
-pub data Centroid {
+// A centroid as a digest holds it: the `Centroid` that's listed for callers, and a residue.
+pub data HeldCentroid {
   mean: Finite,
   weight: Weight,
   is_exact: Bool,
   low: Finite,
   high: Finite,
-  residue: Finite = 0.0,  // What rounding left out of the mean. No answer uses it.
+
+  // What rounding left out of the mean. It isn't listed or saved, but it shapes later means, since
+  // `joined` carries it into them and `is_below` settles ties by it.
+  residue: Finite = 0.0,
 } where low <= mean <= high and (low == high or (not is_exact and weight > 1))
 
 // Returns a centroid whose numbers all have this value.
-pub fn point(value: Finite, weight: Weight = 1) -> Centroid {
+pub fn point(value: Finite, weight: Weight = 1) -> HeldCentroid {
   claim result.low == result.high == value and result.weight == weight and result.is_exact
 
-  Centroid { mean: value, weight, is_exact: true, low: value, high: value }
+  HeldCentroid { mean: value, weight, is_exact: true, low: value, high: value }
 }
 
 // Whether a merged centroid may have this weight, given the weight on each side of it. The limit
@@ -39,9 +41,11 @@ pub fn fits_limit(weight: Int, below: Int, above: Int, compression: Compression)
   i128(weight) * compression <= 2 * i128(min(below, above))
 }
 
-fn precise_mean(item: Centroid) -> Precise { Precise { rounded: item.mean, residue: item.residue } }
+fn precise_mean(item: HeldCentroid) -> Precise {
+  Precise { rounded: item.mean, residue: item.residue }
+}
 
-fn joined(lower: Centroid, upper: Centroid) -> Centroid {
+fn joined(lower: HeldCentroid, upper: HeldCentroid) -> HeldCentroid {
   require lower.mean <= upper.mean
   proved require lower.weight + upper.weight <= Int.max_value()
 
@@ -53,7 +57,7 @@ fn joined(lower: Centroid, upper: Centroid) -> Centroid {
   mean = blend_precisely(precise_mean(lower), lower.weight, precise_mean(upper), upper.weight)
 
   // Ranges can overlap, so either centroid may have either end.
-  Centroid {
+  HeldCentroid {
     mean: mean.rounded,
     weight: lower.weight + upper.weight,
     is_exact: lower.is_exact and upper.is_exact and lower.mean == upper.mean,
@@ -64,7 +68,7 @@ fn joined(lower: Centroid, upper: Centroid) -> Centroid {
 }
 
 // Merges neighbors, from the lowest up, wherever the size limit allows it.
-pub fn compress(items: [Centroid], total: Int, compression: Compression) -> List<Centroid> {
+pub fn compress(items: [HeldCentroid], total: Int, compression: Compression) -> List<HeldCentroid> {
   proved require in_order(items) and total == weight_of(items)
 
   claim weight_of(result) == total and in_order(result)
@@ -94,7 +98,7 @@ pub fn compress(items: [Centroid], total: Int, compression: Compression) -> List
   if items.is_empty() { return [] }
 
   // below is the weight before out's last centroid.
-  var out: List<Centroid> = [items[0]], below = 0
+  var out: List<HeldCentroid> = [items[0]], below = 0
   for done in 1..items.size {
     invariant out.size >= 1 and below == weight_of(out[..out.size - 1])
     invariant weight_of(out) == weight_of(items[..done])
@@ -147,7 +151,7 @@ pub fn compress(items: [Centroid], total: Int, compression: Compression) -> List
 }
 
 // Sorting is most of the cost of adding a number, and it's faster by an integer key.
-pub fn sorted_by_mean(items: [Centroid]) -> List<Centroid> {
+pub fn sorted_by_mean(items: [HeldCentroid]) -> List<HeldCentroid> {
   claim in_order(result) and is_permutation(result, items)
   claim keeps_ties(result, items, (a, b) => a.mean < b.mean)
 
@@ -160,13 +164,13 @@ pub fn sorted_by_mean(items: [Centroid]) -> List<Centroid> {
 // Far from zero many numbers tie with a rounded mean. If they all went after it, centroids would
 // take in more from above than from below. So residues settle a tie, unless they're so small beside
 // the ranges that they may be just rounding errors.
-fn is_below(a: Centroid, b: Centroid) -> Bool {
+fn is_below(a: HeldCentroid, b: HeldCentroid) -> Bool {
   if a.mean != b.mean { return a.mean < b.mean }
   b.residue - a.residue > 1e-12 * max(a.high - a.low, b.high - b.low)
 }
 
 // Combines two ordered lists into one, without merging any centroids.
-pub fn interleave(a: [Centroid], b: [Centroid]) -> List<Centroid> {
+pub fn interleave(a: [HeldCentroid], b: [HeldCentroid]) -> List<HeldCentroid> {
   proved require in_order(a) and in_order(b)
 
   claim weight_of(result) == weight_of(a) + weight_of(b) and in_order(result)
@@ -180,7 +184,7 @@ pub fn interleave(a: [Centroid], b: [Centroid]) -> List<Centroid> {
     }
   }
 
-  var out = List<Centroid>(), i = 0, j = 0
+  var out = List<HeldCentroid>(), i = 0, j = 0
   out.reserve(a.size + b.size)
   while i < a.size or j < b.size {
     decreases a.size + b.size - i - j
@@ -218,7 +222,7 @@ pub fn interleave(a: [Centroid], b: [Centroid]) -> List<Centroid> {
 }
 
 // Returns the total weight of centroids from outside, or none if a digest couldn't hold them.
-pub fn checked_weight(items: [Centroid], compression: Compression) -> Int? {
+pub fn checked_weight(items: [HeldCentroid], compression: Compression) -> Int? {
   claim (result is not none)
     == (weight_of(items) <= Int.max_value()
       and in_order(items)
@@ -247,9 +251,9 @@ pub fn checked_weight(items: [Centroid], compression: Compression) -> Int? {
 
 // Nearly every claim uses these two definitions. The others are in specs/.
 
-pub spec fn weight_of(items: [Centroid]) -> Int { items.sum(item => item.weight) }
+pub spec fn weight_of(items: [HeldCentroid]) -> Int { items.sum(item => item.weight) }
 
-pub spec fn in_order(items: [Centroid]) -> Bool {
+pub spec fn in_order(items: [HeldCentroid]) -> Bool {
   every j in 0..items.size {
     every i in 0..j { items[i].mean <= items[j].mean }
   }

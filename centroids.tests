@@ -1,4 +1,4 @@
-fn compressed(items: [Centroid], compression: Compression) -> List<Centroid> {
+fn compressed(items: [HeldCentroid], compression: Compression) -> List<HeldCentroid> {
   compress(items, items.sum(item => item.weight), compression)
 }
 
@@ -16,20 +16,20 @@ test "centroids are big in the middle and tiny at the ends" {
 test "a merged centroid has the weighted mean, and is exact only if its numbers are equal" {
   low = point(-9.0, 10)
   high = point(9.0, 10)
-  mixed = Centroid { mean: 2.0, weight: 4, is_exact: false, low: 1.0, high: 5.0 }
+  mixed = HeldCentroid { mean: 2.0, weight: 4, is_exact: false, low: 1.0, high: 5.0 }
   expect compressed([low, point(1.0, 3), point(5.0), high], 2) == [low, mixed, high]
   expect compressed([low, point(1.0, 3), point(1.0), high], 2) == [low, point(1.0, 4), high]
 
   // Equal means aren't enough, whichever side the blurred centroid is on.
   for pair in [[mixed, point(2.0)], [point(2.0), mixed], [mixed, mixed]] {
-    blurred = Centroid { ..mixed, weight: pair[0].weight + pair[1].weight }
+    blurred = HeldCentroid { ..mixed, weight: pair[0].weight + pair[1].weight }
     expect compressed([low, pair[0], pair[1], high], 2) == [low, blurred, high]
   }
 }
 
 test "a merged centroid reaches as far as either of its parts did" {
-  wide = Centroid { mean: each(1.0, 3.0), weight: 2, is_exact: false, low: -5.0, high: 7.0 }
-  narrow = Centroid { mean: 2.0, weight: 2, is_exact: false, low: 1.5, high: 2.5 }
+  wide = HeldCentroid { mean: each(1.0, 3.0), weight: 2, is_exact: false, low: -5.0, high: 7.0 }
+  narrow = HeldCentroid { mean: 2.0, weight: 2, is_exact: false, low: 1.5, high: 2.5 }
   items = sorted_by_mean([point(-9.0, 10), wide, narrow, point(9.0, 10)])
   expect compressed(items, 2).map(each => (each.low, each.high))
     == [(-9.0, -9.0), (-5.0, 7.0), (9.0, 9.0)]
@@ -42,14 +42,14 @@ test "a number that's heavier than the limit stays whole and alone" {
 
 expect compressed([], 100) == []
 
-test "interleaving is the same as sorting both lists together" (lists: [List<Centroid>; 2]) {
-  [a, b] = lists.map(items => items.map(each => Centroid { ..each, residue: 0.0 })) else never
+test "interleaving is the same as sorting both lists together" (lists: [List<HeldCentroid>; 2]) {
+  [a, b] = lists.map(items => items.map(each => HeldCentroid { ..each, residue: 0.0 })) else never
   ordered = interleave(a.sorted_by(each => each.mean), b.sorted_by(each => each.mean))
   expect ordered == (a + b).sorted_by(each => each.mean)
 }
 
 test "a residue settles a tie between means, unless it may be a rounding error" {
-  stamps = Centroid {
+  stamps = HeldCentroid {
     mean: 1.7e15,
     weight: 9,
     is_exact: false,
@@ -57,14 +57,15 @@ test "a residue settles a tie between means, unless it may be a rounding error" 
     high: 1.7e15 + 5.0,
   }
 
-  (under, over) = (Centroid { ..stamps, residue: -0.1 }, Centroid { ..stamps, residue: 0.1 })
+  (under, over) =
+    (HeldCentroid { ..stamps, residue: -0.1 }, HeldCentroid { ..stamps, residue: 0.1 })
   expect interleave([over], [point(1.7e15)]) == [point(1.7e15), over]
   expect interleave([point(1.7e15)], [under]) == [under, point(1.7e15)]
 
-  small = Centroid { ..stamps, mean: 1.0, low: 0.0, high: 2.0, residue: 1e-16 }
+  small = HeldCentroid { ..stamps, mean: 1.0, low: 0.0, high: 2.0, residue: 1e-16 }
   expect interleave([small], [point(1.0)]) == [small, point(1.0)]
 }
 
-test "sorting by the integer key puts the means in order" (items: [Centroid]) {
+test "sorting by the integer key puts the means in order" (items: [HeldCentroid]) {
   expect sorted_by_mean(items).map(each => each.mean) == items.map(each => each.mean).sorted()
 }

@@ -6,7 +6,7 @@
 // estimate within its bounds.
 
 import math { ExactSum }
-import ./centroids { Centroid, in_order, weight_of }
+import ./centroids { HeldCentroid, in_order, weight_of }
 import ./floats { Finite, blend, interpolate, interpolate_rises, locate, locate_rises }
 import ./specs/ranges { is_under, possibly_under, surely_under }
 import ./sums { Sum }
@@ -42,7 +42,7 @@ pub type Curve {
   claim @spans[0].low == @spans[0].high == @min
   claim @spans[@spans.size - 1].low == @spans[@spans.size - 1].high == @max
 
-pub fn curve_of(items: [Centroid]) -> Curve {
+pub fn curve_of(items: [HeldCentroid]) -> Curve {
   proved require items.size >= 1 and in_order(items) and weight_of(items) <= Int.max_value()
 
   claim result.weight == weight_of(items)
@@ -82,11 +82,11 @@ pub fn curve_of(items: [Centroid]) -> Curve {
 }
 
 // Whether a centroid is all at its mean. A single number is, even if its sender didn't say so.
-fn is_point(item: Centroid) -> Bool { item.is_exact or item.weight == 1 }
+fn is_point(item: HeldCentroid) -> Bool { item.is_exact or item.weight == 1 }
 
 // Estimates the value at which one centroid's numbers end and the next one's begin. The heavier
 // centroid gets more of the gap, and a point needs none of it.
-fn border(lower: Centroid, upper: Centroid) -> Finite {
+fn border(lower: HeldCentroid, upper: HeldCentroid) -> Finite {
   require lower.mean <= upper.mean
 
   claim lower.mean <= result <= upper.mean
@@ -97,7 +97,7 @@ fn border(lower: Centroid, upper: Centroid) -> Finite {
 }
 
 // Returns the widest range that's centered on a centroid's mean and is inside its borders.
-fn spread(item: Centroid, floor: Finite, ceiling: Finite) -> (Finite, Finite) {
+fn spread(item: HeldCentroid, floor: Finite, ceiling: Finite) -> (Finite, Finite) {
   require floor <= item.mean <= ceiling
 
   claim floor <= result.0 <= item.mean <= result.1 <= ceiling
@@ -267,7 +267,7 @@ spec fn is_curve(spans: [Span]) -> Bool {
 }
 
 // Whether a span has this centroid's ranks and its mean, and only that if it's exact or single.
-spec fn is_span_of(span: Span, items: [Centroid], at: Int) -> Bool {
+spec fn is_span_of(span: Span, items: [HeldCentroid], at: Int) -> Bool {
   require 0 <= at < items.size
 
   span.start == weight_of(items[..at])
@@ -277,7 +277,7 @@ spec fn is_span_of(span: Span, items: [Centroid], at: Int) -> Bool {
 }
 
 // Whether this is the curve of these centroids.
-pub spec fn Curve.follows(self, items: [Centroid]) -> Bool {
+pub spec fn Curve.follows(self, items: [HeldCentroid]) -> Bool {
   @spans.size == items.size and every at in 0..items.size { is_span_of(@spans[at], items, at) }
 }
 
@@ -314,7 +314,7 @@ pub spec fn Curve.has_under(self, value: F64, or_at: Bool, least: Int, most: Int
 }
 
 // Whether the curve puts no weight where these centroids' ranges say that it can't be.
-pub spec fn Curve.stays_in_ranges(self, items: [Centroid]) -> Bool {
+pub spec fn Curve.stays_in_ranges(self, items: [HeldCentroid]) -> Bool {
   every value: F64 {
     every or_at: Bool {
       @has_under(
@@ -328,7 +328,7 @@ pub spec fn Curve.stays_in_ranges(self, items: [Centroid]) -> Bool {
 }
 
 // Whether this is the curve of these centroids with all their numbers at their lowest.
-pub spec fn Curve.is_at_lowest(self, items: [Centroid]) -> Bool {
+pub spec fn Curve.is_at_lowest(self, items: [HeldCentroid]) -> Bool {
   every value: F64 {
     every or_at: Bool {
       @has_under(
@@ -342,7 +342,7 @@ pub spec fn Curve.is_at_lowest(self, items: [Centroid]) -> Bool {
 }
 
 // The same, with all their numbers at their highest.
-pub spec fn Curve.is_at_highest(self, items: [Centroid]) -> Bool {
+pub spec fn Curve.is_at_highest(self, items: [HeldCentroid]) -> Bool {
   every value: F64 {
     every or_at: Bool {
       @has_under(value, or_at, surely_under(items, value, or_at), surely_under(items, value, or_at))
@@ -359,7 +359,7 @@ pub spec fn Curve.is_at_most(self, other: Curve) -> Bool {
   }
 }
 
-pub proof fn ends_surround(low: Curve, middle: Curve, high: Curve, items: [Centroid]) {
+pub proof fn ends_surround(low: Curve, middle: Curve, high: Curve, items: [HeldCentroid]) {
   require low.is_at_lowest(items), middle.stays_in_ranges(items), high.is_at_highest(items)
   require low.weight == middle.weight == high.weight
 
@@ -492,7 +492,7 @@ proof fn widths_add_up(spans: [Span], at: Int) {
 }
 
 // A percentile that falls in an exact centroid is exactly its number.
-pub proof fn exact_value(curve: Curve, items: [Centroid], at: Int, percent: Percent) {
+pub proof fn exact_value(curve: Curve, items: [HeldCentroid], at: Int, percent: Percent) {
   require curve.follows(items), 0 <= at < items.size, items[at].is_exact
 
   // A percent has 12 places, so the weight below it is weight * units / 10^14.

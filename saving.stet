@@ -1,6 +1,6 @@
 // Centroids as they're written and read. Earlier versions wrote them without their ranges.
 
-import ./centroids { Centroid, Weight, in_order, weight_of }
+import ./centroids { HeldCentroid, Weight, in_order, weight_of }
 import ./floats { Finite }
 import ./specs/limit { is_compact, keeps_detail }
 import ./specs/ranges { encloses, is_inside_ends }
@@ -13,13 +13,13 @@ pub data SavedCentroid {
   high: Finite? = none,
 }
 
-pub fn to_saved(item: Centroid) -> SavedCentroid {
-  Centroid { mean, weight, is_exact, low, high, residue: _ } = item
+pub fn to_saved(item: HeldCentroid) -> SavedCentroid {
+  HeldCentroid { mean, weight, is_exact, low, high, residue: _ } = item
   SavedCentroid { mean, weight, is_exact, low, high }
 }
 
 // Returns a digest's centroids with their ranges, or none if one of those is impossible.
-pub fn restored(saved: [SavedCentroid]) -> List<Centroid>? {
+pub fn restored(saved: [SavedCentroid]) -> List<HeldCentroid>? {
   claim (result is not none)
     == every item in saved { is_possible(item, saved[0].mean, saved[saved.size - 1].mean) }
   claim if result is some(items) {
@@ -32,7 +32,7 @@ pub fn restored(saved: [SavedCentroid]) -> List<Centroid>? {
 
   // The ends are never merged, so they're the digest's minimum and maximum.
   (lowest, highest) = (saved[0].mean, saved[saved.size - 1].mean)
-  var out = List<Centroid>()
+  var out = List<HeldCentroid>()
   for at, item in saved {
     invariant out.size == at
     invariant every i in 0..at {
@@ -45,7 +45,7 @@ pub fn restored(saved: [SavedCentroid]) -> List<Centroid>? {
   out
 }
 
-fn with_range(saved: SavedCentroid, lowest: Finite, highest: Finite) -> Centroid? {
+fn with_range(saved: SavedCentroid, lowest: Finite, highest: Finite) -> HeldCentroid? {
   claim (result is not none) == is_possible(saved, lowest, highest)
   claim if result is some(item) {
     is_read_as(saved, item, lowest, highest) and lowest <= item.low and item.high <= highest
@@ -60,7 +60,7 @@ fn with_range(saved: SavedCentroid, lowest: Finite, highest: Finite) -> Centroid
   }
 
   if not (lowest <= low <= mean <= high <= highest) or (is_point and low != high) { return none }
-  Centroid { mean, weight, is_exact, low, high }
+  HeldCentroid { mean, weight, is_exact, low, high }
 }
 
 // Whether a digest with this minimum and maximum could have this centroid.
@@ -74,7 +74,12 @@ pub spec fn is_possible(saved: SavedCentroid, lowest: F64, highest: F64) -> Bool
 }
 
 // Whether a centroid is just what was saved, with the widest range that it could have if none was.
-pub spec fn is_read_as(saved: SavedCentroid, item: Centroid, lowest: F64, highest: F64) -> Bool {
+pub spec fn is_read_as(
+  saved: SavedCentroid,
+  item: HeldCentroid,
+  lowest: F64,
+  highest: F64,
+) -> Bool {
   is_blurred = not saved.is_exact and saved.weight > 1
   identical(item.mean, saved.mean)
     and item.weight == saved.weight
@@ -85,13 +90,14 @@ pub spec fn is_read_as(saved: SavedCentroid, item: Centroid, lowest: F64, highes
 }
 
 // Whether what came back is just these centroids, apart from their residues.
-pub spec fn is_rounded(back: [Centroid], items: [Centroid]) -> Bool {
-  back.size == items.size
-    and every at in 0..items.size { identical(back[at], Centroid { ..items[at], residue: 0.0 }) }
+pub spec fn is_rounded(back: [HeldCentroid], items: [HeldCentroid]) -> Bool {
+  back.size == items.size and every at in 0..items.size {
+    identical(back[at], HeldCentroid { ..items[at], residue: 0.0 })
+  }
 }
 
 // Nothing that a digest has to keep to depends on residues.
-pub proof fn residues_are_ignored(back: [Centroid], items: [Centroid], compression: Int) {
+pub proof fn residues_are_ignored(back: [HeldCentroid], items: [HeldCentroid], compression: Int) {
   require is_rounded(back, items)
 
   claim weight_of(back) == weight_of(items) and encloses(back, items)
@@ -100,7 +106,7 @@ pub proof fn residues_are_ignored(back: [Centroid], items: [Centroid], compressi
   claim if is_compact(items, compression) { is_compact(back, compression) }
 }
 
-pub proof fn restores_saved(items: [Centroid], saved: [SavedCentroid]) {
+pub proof fn restores_saved(items: [HeldCentroid], saved: [SavedCentroid]) {
   require is_inside_ends(items), identical(saved, items.map(to_saved))
 
   claim restored(saved) is some(back) and is_rounded(back, items)

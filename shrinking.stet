@@ -1,13 +1,13 @@
 // The search that `Digest.shrink` makes, for the highest compression that leaves few enough
 // centroids.
 
-import ./centroids { Centroid, Compression, fits_limit, weight_of }
+import ./centroids { Compression, HeldCentroid, fits_limit, weight_of }
 import ./specs/counting { merging, size_at, sizes_rise }
 
 // Returns the highest compression that leaves at most this many centroids, or none if even 1 leaves
 // more. The search stays below `too_fine`, which is known to leave more.
 pub fn highest_compression(
-  items: [Centroid],
+  items: [HeldCentroid],
   total: Int,
   most: Int,
   too_fine: Compression,
@@ -41,7 +41,7 @@ pub fn highest_compression(
 // Whether `compress` would leave at most this many centroids. This repeats its walk for speed: the
 // count only depends on the weights, so there are no means to work out and no list to build. Both
 // are proved to agree with `size_at`, so neither can change without the other.
-fn leaves_at_most(items: [Centroid], total: Int, compression: Compression, most: Int) -> Bool {
+fn leaves_at_most(items: [HeldCentroid], total: Int, compression: Compression, most: Int) -> Bool {
   proved require total == weight_of(items)
 
   claim result == (size_at(items, compression) <= most)

@@ -3,7 +3,7 @@
 // An estimate is read from a curve through the centroids' means. Its bounds are the same question's
 // answers with every centroid's numbers all at its lowest, and all at its highest.
 
-import ./centroids { Centroid, in_order, point, sorted_by_mean, weight_of }
+import ./centroids { HeldCentroid, in_order, point, sorted_by_mean, weight_of }
 import ./curve {
   Curve, Percent, Threshold, answers_from_weights, curve_of, ends_surround, exact_value,
   has_percentile, higher_ranks, is_enough, lower_values, ranks_rise, reaches, shares_rise,
@@ -30,7 +30,7 @@ pub type Summary {
   claim @at_lowest.is_at_most(@estimate) and @estimate.is_at_most(@at_highest)
   claim @min <= @at_lowest.min and @at_highest.max <= @max
 
-pub fn summarize(items: [Centroid]) -> Summary {
+pub fn summarize(items: [HeldCentroid]) -> Summary {
   proved require items.size >= 1 and in_order(items) and weight_of(items) <= Int.max_value()
   proved require is_inside_ends(items)
 
@@ -51,7 +51,7 @@ pub fn summarize(items: [Centroid]) -> Summary {
 }
 
 // Ranges overlap, so their ends have to be put in order.
-fn all_at_lowest(items: [Centroid]) -> Curve {
+fn all_at_lowest(items: [HeldCentroid]) -> Curve {
   proved require items.size >= 1 and weight_of(items) <= Int.max_value()
 
   claim result.weight == weight_of(items) and result.is_at_lowest(items)
@@ -69,7 +69,7 @@ fn all_at_lowest(items: [Centroid]) -> Curve {
   curve_of(ordered)
 }
 
-fn all_at_highest(items: [Centroid]) -> Curve {
+fn all_at_highest(items: [HeldCentroid]) -> Curve {
   proved require items.size >= 1 and weight_of(items) <= Int.max_value()
 
   claim result.weight == weight_of(items) and result.is_at_highest(items)
@@ -205,7 +205,7 @@ pub fn Summary.judge(self, percent: Percent, value: Threshold) -> Verdict {
 }
 
 // Whether this is a summary of these centroids.
-pub spec fn Summary.follows(self, items: [Centroid]) -> Bool {
+pub spec fn Summary.follows(self, items: [HeldCentroid]) -> Bool {
   @estimate.follows(items) and @at_lowest.is_at_lowest(items) and @at_highest.is_at_highest(items)
 }
 
@@ -213,7 +213,7 @@ pub spec fn Summary.follows(self, items: [Centroid]) -> Bool {
 pub spec fn Summary.has_sharp_tails(self, tail: Int) -> Bool { @estimate.has_sharp_tails(tail) }
 
 // A percentile that falls in an exact centroid is exactly its number.
-pub proof fn exact_percentile(summary: Summary, items: [Centroid], at: Int, percent: Percent) {
+pub proof fn exact_percentile(summary: Summary, items: [HeldCentroid], at: Int, percent: Percent) {
   require summary.follows(items), 0 <= at < items.size, items[at].is_exact
 
   // A percent has 12 places, so the weight below it is weight * units / 10^14.
@@ -263,8 +263,8 @@ pub proof fn counts_rise(summary: Summary, lower: Threshold, higher: Threshold) 
 // numbers are all that was received, in any order, which a digest's centroids always enclose.
 pub proof fn truth_is_within_bounds(
   summary: Summary,
-  items: [Centroid],
-  numbers: [Centroid],
+  items: [HeldCentroid],
+  numbers: [HeldCentroid],
   percent: Percent,
   value: Threshold,
 ) {

@@ -3,15 +3,15 @@ import ./curve { PercentDigits }
 import ./floats { Finite }
 
 // A blurred centroid whose range says nothing, unless it's a single number.
-fn mixed(mean: Finite, weight: Int) -> Centroid {
+fn mixed(mean: Finite, weight: Int) -> HeldCentroid {
   (low, high) = if weight == 1 { (mean, mean) } else { (-F64.max_value(), F64.max_value()) }
-  Centroid { mean, weight, is_exact: false, low, high }
+  HeldCentroid { mean, weight, is_exact: false, low, high }
 }
 
 // Cuts the ranges back to the minimum and the maximum, as in a digest that was saved without them.
-fn summarize_clipped(items: [Centroid]) -> Summary {
+fn summarize_clipped(items: [HeldCentroid]) -> Summary {
   (lowest, highest) = (items[0].mean, items[items.size - 1].mean)
-  summarize(items.map(each => Centroid {
+  summarize(items.map(each => HeldCentroid {
     ..each,
     low: max(each.low, lowest),
     high: min(each.high, highest),
@@ -51,7 +51,7 @@ test "a merged centroid is spread evenly about its mean, and not toward a far ou
 
 test "a merged centroid is spread no further than the nearer end of its range" {
   (low, high) = each((40.0, 90.0), (10.0, 60.0))
-  summary = summarize([point(0.0), Centroid { ..mixed(50.0, 8), low, high }, point(100.0)])
+  summary = summarize([point(0.0), HeldCentroid { ..mixed(50.0, 8), low, high }, point(100.0)])
   percents: List<Percent> = [30, 50, 90]
   expect percents.map(p => summary.percentile(p)) == [45.0, 50.0, 60.0]
 }
@@ -113,7 +113,7 @@ test "a centroid can spread over every float" {
 }
 
 // Any floats, and weights from 1 up to a share of the most that a digest can hold.
-fn summary_of_any(parts: [(Finite, u64, u8, Bool)]) -> (Summary, List<Centroid>) {
+fn summary_of_any(parts: [(Finite, u64, u8, Bool)]) -> (Summary, List<HeldCentroid>) {
   require not parts.is_empty()
 
   items = parts
@@ -175,7 +175,7 @@ test "for any floats, weights and ranges, only rounding parts a mean from its bo
   blurred = parts.map(((values, size, shift)) => {
     [low, mean, high] = values.sorted() else never
     weight = max(Int(size >> (2 + shift % 62)) / parts.size, 2)
-    Centroid { mean, weight, is_exact: false, low, high }
+    HeldCentroid { mean, weight, is_exact: false, low, high }
   })
 
   lowest = blurred.map(each => each.low).min() else return

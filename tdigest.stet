@@ -37,14 +37,14 @@ pub type Summary = summary.Summary
 pub type Bounds<T> = summary.Bounds<T>
 pub type Verdict = summary.Verdict
 
-// A cluster of numbers, from its lowest to its highest. It's exact if they're all equal to its
-// mean.
+// A cluster of numbers, from its lowest to its highest, as a digest lists it. It's exact if they're
+// all equal to its mean.
 pub data Centroid { mean: Finite, weight: Weight, is_exact: Bool, low: Finite, high: Finite }
   where low <= mean <= high and (low == high or (not is_exact and weight > 1))
 
 // Inside a digest a centroid's mean has more digits, which aren't listed or saved. Only claims
 // give callers one of these.
-pub type HeldCentroid = centroids.Centroid
+pub type HeldCentroid = centroids.HeldCentroid
 
 // A fold visits every centroid, so it waits for at least as many numbers, and at least this many.
 const smallest_batch = 2048

@@ -1,11 +1,11 @@
 // How many centroids each compression leaves, and why a shrink can search for one by halves.
 // Nothing here runs.
 
-import ../centroids { Centroid, Compression, weight_of }
+import ../centroids { Compression, HeldCentroid, weight_of }
 import ./limit { is_compact, within_limit }
 
 // The number of centroids that are left after neighbors merge, from the lowest up.
-pub spec fn size_at(items: [Centroid], compression: Int) -> Int {
+pub spec fn size_at(items: [HeldCentroid], compression: Int) -> Int {
   merging(items, items.size, compression).size
 }
 
@@ -13,7 +13,7 @@ pub spec fn size_at(items: [Centroid], compression: Int) -> Int {
 pub spec data Progress { size: Int, below: Int }
 
 // How far merging has got after this many items.
-pub spec fn merging(items: [Centroid], done: Int, compression: Int) -> Progress {
+pub spec fn merging(items: [HeldCentroid], done: Int, compression: Int) -> Progress {
   require 0 <= done <= items.size
   decreases done
 
@@ -30,7 +30,7 @@ pub spec fn merging(items: [Centroid], done: Int, compression: Int) -> Progress 
 }
 
 // A higher compression never leaves fewer centroids.
-pub proof fn sizes_rise(items: [Centroid], compression: Compression) {
+pub proof fn sizes_rise(items: [HeldCentroid], compression: Compression) {
   claim every higher: Compression {
     if higher >= compression { size_at(items, higher) >= size_at(items, compression) }
   } by {
@@ -41,7 +41,7 @@ pub proof fn sizes_rise(items: [Centroid], compression: Compression) {
 // The lower compression has made fewer centroids, or else its last one started no earlier, and so
 // has room for whatever the other's has room for.
 proof fn coarser_stays_ahead(
-  items: [Centroid],
+  items: [HeldCentroid],
   done: Int,
   lower: Compression,
   higher: Compression,
@@ -58,7 +58,7 @@ proof fn coarser_stays_ahead(
 }
 
 // If no neighbors could have merged, then none do.
-pub proof fn compact_stays(items: [Centroid], done: Int, compression: Compression) {
+pub proof fn compact_stays(items: [HeldCentroid], done: Int, compression: Compression) {
   require is_compact(items, compression), 1 <= done <= items.size
   decreases done
 

@@ -1,18 +1,18 @@
 // What centroids' means say for certain about their numbers. Nothing here runs.
 
-import ../centroids { Centroid, weight_of }
+import ../centroids { HeldCentroid, weight_of }
 import ../floats { Finite }
 
 // The weight that the centroids say is at exactly this value.
-pub spec fn exact_weight(items: [Centroid], value: F64) -> Int {
+pub spec fn exact_weight(items: [HeldCentroid], value: F64) -> Int {
   items.sum(item => if item.is_exact and item.mean == value { item.weight } else { 0 })
 }
 
-pub spec fn weight_up_to(items: [Centroid], value: F64) -> Int {
+pub spec fn weight_up_to(items: [HeldCentroid], value: F64) -> Int {
   items.sum(item => if item.mean <= value { item.weight } else { 0 })
 }
 
-pub spec fn weight_from(items: [Centroid], value: F64) -> Int {
+pub spec fn weight_from(items: [HeldCentroid], value: F64) -> Int {
   items.sum(item => if item.mean >= value { item.weight } else { 0 })
 }
 
@@ -21,7 +21,7 @@ pub spec fn agree_to(limit: Int, a: Int, b: Int) -> Bool { min(a, limit) == min(
 
 // Whether the kept centroids are a fair record of those that were given. A blurred number never
 // passes for an exact one, and at each end, this much of the weight is just where it was.
-pub spec fn stands_for(kept: [Centroid], given: [Centroid], tail: Int) -> Bool {
+pub spec fn stands_for(kept: [HeldCentroid], given: [HeldCentroid], tail: Int) -> Bool {
   opaque
 
   every value: Finite {
@@ -32,7 +32,7 @@ pub spec fn stands_for(kept: [Centroid], given: [Centroid], tail: Int) -> Bool {
 }
 
 // Centroids that are all on one side of a border count in full from any value beyond it.
-pub proof fn all_on_one_side(items: [Centroid], border: Finite) {
+pub proof fn all_on_one_side(items: [HeldCentroid], border: Finite) {
   claim if every item in items { item.mean <= border } {
     every value: Finite {
       if border <= value { weight_up_to(items, value) == weight_of(items) }
@@ -46,7 +46,7 @@ pub proof fn all_on_one_side(items: [Centroid], border: Finite) {
   }
 }
 
-pub proof fn order_is_ignored(a: [Centroid], b: [Centroid], tail: Int) {
+pub proof fn order_is_ignored(a: [HeldCentroid], b: [HeldCentroid], tail: Int) {
   require is_permutation(a, b)
 
   claim stands_for(a, b, tail)
@@ -55,11 +55,11 @@ pub proof fn order_is_ignored(a: [Centroid], b: [Centroid], tail: Int) {
 // The claims on `add` and `merge` are about one call. This carries them through any number: what
 // stands for two fair records together also stands for all that those two were given.
 pub proof fn records_combine(
-  kept: [Centroid],
-  a: [Centroid],
-  given_a: [Centroid],
-  b: [Centroid],
-  given_b: [Centroid],
+  kept: [HeldCentroid],
+  a: [HeldCentroid],
+  given_a: [HeldCentroid],
+  b: [HeldCentroid],
+  given_b: [HeldCentroid],
   tail: Int,
   longer_tail: Int,
 ) {
@@ -71,9 +71,9 @@ pub proof fn records_combine(
 
 // The same for a shrink, which leaves a record of a record, with shorter tails.
 pub proof fn records_chain(
-  a: [Centroid],
-  b: [Centroid],
-  c: [Centroid],
+  a: [HeldCentroid],
+  b: [HeldCentroid],
+  c: [HeldCentroid],
   tail: Int,
   longer_tail: Int,
 ) {

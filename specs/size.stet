@@ -3,11 +3,11 @@
 // Two neighbors that couldn't merge are heavy, compared with the weight beyond them. So going in
 // from either end, the weight that's been passed doubles every `compression + 1` centroids or so.
 
-import ../centroids { Centroid, Compression, weight_of }
+import ../centroids { Compression, HeldCentroid, weight_of }
 import ./limit { is_compact, pair_fits_at }
 
 // The number of centroids grows only with the number of bits in the weight.
-pub proof fn compact_is_short(items: [Centroid], compression: Compression, bits: Int) {
+pub proof fn compact_is_short(items: [HeldCentroid], compression: Compression, bits: Int) {
   require is_compact(items, compression), bits >= 0, weight_of(items) < 1 << bits
 
   claim items.size <= 2 * (compression + 1) * bits
@@ -20,7 +20,7 @@ pub proof fn compact_is_short(items: [Centroid], compression: Compression, bits:
 
 // With some weight on both sides of a range, each run of pairs from both its ends doubles that.
 proof fn middle_doubles(
-  items: [Centroid],
+  items: [HeldCentroid],
   compression: Compression,
   pairs: Int,
   from: Int,
@@ -57,7 +57,7 @@ proof fn middle_doubles(
 
 // Each pair is over the limit that the weight on both sides of the run would allow.
 proof fn pairs_are_heavy(
-  items: [Centroid],
+  items: [HeldCentroid],
   compression: Compression,
   from: Int,
   pairs: Int,
@@ -79,7 +79,7 @@ proof fn pairs_are_heavy(
 }
 
 // Whether a range of the list has at least this much weight before it, and as much after it.
-spec fn has_outside(items: [Centroid], from: Int, to: Int, weight: Int) -> Bool {
+spec fn has_outside(items: [HeldCentroid], from: Int, to: Int, weight: Int) -> Bool {
   0 <= from <= to <= items.size
     and weight_of(items[..from]) >= weight
     and weight_of(items) - weight_of(items[..to]) >= weight

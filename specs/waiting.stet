@@ -1,17 +1,17 @@
 // Why centroids can wait in a buffer, in no order, and still be within the size limit once they're
 // sorted. Nothing here runs.
 
-import ../centroids { Centroid, Compression, in_order, weight_of }
+import ../centroids { Compression, HeldCentroid, in_order, weight_of }
 import ./limit { fits_at, keeps_detail, within_limit }
 import ./records { all_on_one_side, weight_from, weight_up_to }
 
 // Whether each blurred centroid is within the limit, counting only the weight that a stable sort
 // will leave on the same side of it.
-pub spec fn can_wait(items: [Centroid], compression: Int) -> Bool {
+pub spec fn can_wait(items: [HeldCentroid], compression: Int) -> Bool {
   every at in 0..items.size { items[at].is_exact or has_room(items, at, compression) }
 }
 
-spec fn has_room(items: [Centroid], at: Int, compression: Int) -> Bool {
+spec fn has_room(items: [HeldCentroid], at: Int, compression: Int) -> Bool {
   require 0 <= at < items.size
 
   below = weight_up_to(items[..at], items[at].mean)
@@ -20,7 +20,7 @@ spec fn has_room(items: [Centroid], at: Int, compression: Int) -> Bool {
 }
 
 // A digest's centroids can wait, since they're in order already.
-pub proof fn ordered_can_wait(items: [Centroid], compression: Compression) {
+pub proof fn ordered_can_wait(items: [HeldCentroid], compression: Compression) {
   require in_order(items), keeps_detail(items, compression)
 
   claim can_wait(items, compression)
@@ -32,14 +32,23 @@ pub proof fn ordered_can_wait(items: [Centroid], compression: Compression) {
 }
 
 // A centroid only gains weight on each side, and a lower compression only raises its limit.
-pub proof fn wait_together(a: [Centroid], b: [Centroid], compression: Compression, finer: Int) {
+pub proof fn wait_together(
+  a: [HeldCentroid],
+  b: [HeldCentroid],
+  compression: Compression,
+  finer: Int,
+) {
   require can_wait(a, compression), can_wait(b, finer), compression <= finer
 
   claim can_wait(a + b, compression)
 }
 
 // So a fold can sort whatever has been waiting.
-pub proof fn sorting_keeps_detail(out: [Centroid], items: [Centroid], compression: Compression) {
+pub proof fn sorting_keeps_detail(
+  out: [HeldCentroid],
+  items: [HeldCentroid],
+  compression: Compression,
+) {
   require in_order(out), keeps_ties(out, items, (a, b) => a.mean < b.mean)
   require can_wait(items, compression)
 
@@ -55,7 +64,7 @@ pub proof fn sorting_keeps_detail(out: [Centroid], items: [Centroid], compressio
 }
 
 // Whether these are the indexes of the items, in the order that a stable sort leaves them.
-spec fn is_ranking(order: [Int], items: [Centroid]) -> Bool {
+spec fn is_ranking(order: [Int], items: [HeldCentroid]) -> Bool {
   is_permutation(order, range_list(0, items.size))
     and order.size == items.size
     and (every at in 0..order.size { 0 <= order[at] < items.size })
@@ -68,7 +77,7 @@ spec fn is_ranking(order: [Int], items: [Centroid]) -> Bool {
 }
 
 // An insertion sort finds them.
-spec fn ranking(items: [Centroid]) -> [Int] {
+spec fn ranking(items: [HeldCentroid]) -> [Int] {
   decreases items.size
 
   claim is_ranking(result, items)
@@ -81,7 +90,7 @@ spec fn ranking(items: [Centroid]) -> [Int] {
 }
 
 // There's only one stable order, so the real sort leaves that one.
-proof fn sort_follows(out: [Centroid], items: [Centroid], order: [Int]) {
+proof fn sort_follows(out: [HeldCentroid], items: [HeldCentroid], order: [Int]) {
   require in_order(out), keeps_ties(out, items, (a, b) => a.mean < b.mean), is_ranking(order, items)
 
   claim out.size == items.size and every at in 0..out.size { identical(out[at], items[order[at]]) }
@@ -92,7 +101,7 @@ proof fn sort_follows(out: [Centroid], items: [Centroid], order: [Int]) {
 }
 
 // The weight that `has_room` counted on each side of a centroid is still there.
-proof fn sides_stay(out: [Centroid], items: [Centroid], order: [Int], at: Int) {
+proof fn sides_stay(out: [HeldCentroid], items: [HeldCentroid], order: [Int], at: Int) {
   require is_ranking(order, items), out.size == items.size, 0 <= at < out.size
   require every i in 0..out.size { identical(out[i], items[order[i]]) }
 
@@ -110,15 +119,15 @@ proof fn sides_stay(out: [Centroid], items: [Centroid], order: [Int], at: Int) {
 }
 
 // What the item at an index gives to each side of the one at `source`, which has this mean.
-spec fn part_below(items: [Centroid], at: Int, source: Int, mean: F64) -> Int {
+spec fn part_below(items: [HeldCentroid], at: Int, source: Int, mean: F64) -> Int {
   if at < source and items.get(at) is some(item) and item.mean <= mean { item.weight } else { 0 }
 }
 
-spec fn part_above(items: [Centroid], at: Int, source: Int, mean: F64) -> Int {
+spec fn part_above(items: [HeldCentroid], at: Int, source: Int, mean: F64) -> Int {
   if at > source and items.get(at) is some(item) and item.mean >= mean { item.weight } else { 0 }
 }
 
-proof fn parts_add_up(items: [Centroid], done: Int, source: Int, mean: F64) {
+proof fn parts_add_up(items: [HeldCentroid], done: Int, source: Int, mean: F64) {
   require 0 <= done <= items.size, source >= 0
   decreases done
 
