@@ -221,34 +221,6 @@ pub fn interleave(a: [HeldCentroid], b: [HeldCentroid]) -> List<HeldCentroid> {
   out
 }
 
-// Returns the total weight of centroids from outside, or none if a digest couldn't hold them.
-pub fn checked_weight(items: [HeldCentroid], compression: Compression) -> Int? {
-  claim (result is not none)
-    == (weight_of(items) <= Int.max_value()
-      and in_order(items)
-      and keeps_detail(items, compression))
-  claim if result is some(total) { total == weight_of(items) }
-
-  var total = 0
-  for at, item in items {
-    invariant total == weight_of(items[..at])
-
-    total = try total.checked_add(item.weight)
-  }
-
-  var below = 0
-  for at, item in items {
-    invariant below == weight_of(items[..at]) and in_order(items[..at])
-
-    if at > 0 and items[at - 1].mean > item.mean { return none }
-    above = total - below - item.weight
-    if not item.is_exact and not fits_limit(item.weight, below, above, compression) { return none }
-    below += item.weight
-  }
-
-  total
-}
-
 // Nearly every claim uses these two definitions. The others are in specs/.
 
 pub spec fn weight_of(items: [HeldCentroid]) -> Int { items.sum(item => item.weight) }

@@ -1,10 +1,12 @@
-// Centroids as they're written and read. Earlier versions wrote them without their ranges.
+// Centroids as they're written, and all that's checked when they're read. A reader calls `restored`
+// and then `checked_weight`, and makes a digest of what passes both.
 
-import ./centroids { HeldCentroid, Weight, in_order, weight_of }
+import ./centroids { Compression, HeldCentroid, Weight, fits_limit, in_order, weight_of }
 import ./floats { Finite }
 import ./specs/limit { is_compact, keeps_detail }
 import ./specs/ranges { encloses, is_inside_ends }
 
+// Earlier versions wrote these without their ranges.
 pub data SavedCentroid {
   mean: Finite,
   weight: Weight,
@@ -62,6 +64,36 @@ fn with_range(saved: SavedCentroid, lowest: Finite, highest: Finite) -> HeldCent
   if not (lowest <= low <= mean <= high <= highest) or (is_point and low != high) { return none }
   HeldCentroid { mean, weight, is_exact, low, high }
 }
+
+// Returns the total weight, or none if the centroids are too heavy, out of order or over the limit.
+pub fn checked_weight(items: [HeldCentroid], compression: Compression) -> Int? {
+  claim (result is not none)
+    == (weight_of(items) <= Int.max_value()
+      and in_order(items)
+      and keeps_detail(items, compression))
+  claim if result is some(total) { total == weight_of(items) }
+
+  var total = 0
+  for at, item in items {
+    invariant total == weight_of(items[..at])
+
+    total = try total.checked_add(item.weight)
+  }
+
+  var below = 0
+  for at, item in items {
+    invariant below == weight_of(items[..at]) and in_order(items[..at])
+
+    if at > 0 and items[at - 1].mean > item.mean { return none }
+    above = total - below - item.weight
+    if not item.is_exact and not fits_limit(item.weight, below, above, compression) { return none }
+    below += item.weight
+  }
+
+  total
+}
+
+// The rest is for the claims, and never runs. It says again what the reader does, on purpose.
 
 // Whether a digest with this minimum and maximum could have this centroid.
 pub spec fn is_possible(saved: SavedCentroid, lowest: F64, highest: F64) -> Bool {

@@ -7,12 +7,10 @@ must only panic explicitly
 
 import bytes { Bytes }
 import json { Json }
-import ./centroids {
-  checked_weight, compress, in_order, interleave, point, sorted_by_mean, weight_of,
-}
+import ./centroids { compress, in_order, interleave, point, sorted_by_mean, weight_of }
 import ./curve
 import ./floats
-import ./saving { residues_are_ignored, restored, restores_saved, to_saved }
+import ./saving { checked_weight, residues_are_ignored, restored, restores_saved, to_saved }
 import ./shrinking { highest_compression }
 import ./specs/counting { compact_stays, size_at }
 import ./specs/limit { is_compact, keeps_detail, merged_within_limit }
