@@ -1,6 +1,6 @@
 // Centroids, and the rule for when neighbors may merge.
 
-import ./floats { Finite, Precise, blend_precisely, order_key }
+import ./floats { Finite, blend, order_key }
 import ./specs/counting { merging, size_at }
 import ./specs/limit { fits_at, has_at_rank, is_compact, keeps_detail, pair_fits_at, within_limit }
 import ./specs/ranges { encloses, encloses_at, is_inside, is_inside_ends }
@@ -33,16 +33,15 @@ pub fn point(value: Finite, weight: Weight = 1) -> HeldCentroid {
   HeldCentroid { mean: value, weight, is_exact: true, low: value, high: value }
 }
 
+// Whether a centroid is all at its mean. A single number is, even if its sender didn't say so.
+pub fn is_point(item: HeldCentroid) -> Bool { item.is_exact or item.weight == 1 }
+
 // Whether a merged centroid may have this weight, given the weight on each side of it. The limit
 // shrinks toward both ends, where it's 0.
 pub fn fits_limit(weight: Int, below: Int, above: Int, compression: Compression) -> Bool {
   claim result == within_limit(weight, below, above, compression)
 
   i128(weight) * compression <= 2 * i128(min(below, above))
-}
-
-fn precise_mean(item: HeldCentroid) -> Precise {
-  Precise { rounded: item.mean, residue: item.residue }
 }
 
 fn joined(lower: HeldCentroid, upper: HeldCentroid) -> HeldCentroid {
@@ -54,17 +53,42 @@ fn joined(lower: HeldCentroid, upper: HeldCentroid) -> HeldCentroid {
   claim result.is_exact == (lower.is_exact and upper.is_exact and lower.mean == upper.mean)
   claim result.low == min(lower.low, upper.low) and result.high == max(lower.high, upper.high)
 
-  mean = blend_precisely(precise_mean(lower), lower.weight, precise_mean(upper), upper.weight)
+  (mean, residue) = joined_mean(lower, upper)
 
   // Ranges can overlap, so either centroid may have either end.
   HeldCentroid {
-    mean: mean.rounded,
+    mean,
     weight: lower.weight + upper.weight,
     is_exact: lower.is_exact and upper.is_exact and lower.mean == upper.mean,
     low: min(lower.low, upper.low),
     high: max(lower.high, upper.high),
-    residue: mean.residue,
+    residue,
   }
+}
+
+// Returns the weighted mean of two centroids, and its residue. A light one may move a heavy one by
+// much less than a step between floats. `blend` would lose such moves, but here they add up in the
+// residue until they make a step.
+fn joined_mean(lower: HeldCentroid, upper: HeldCentroid) -> (Finite, Finite) {
+  require lower.mean <= upper.mean
+
+  claim lower.mean <= result.0 <= upper.mean
+
+  total = F64(lower.weight) + F64(upper.weight)
+  gap = (upper.mean - lower.mean) + (upper.residue - lower.residue)
+  (heavier, pull) = if lower.weight >= upper.weight {
+    (lower, upper.weight)
+  } else {
+    (upper, -lower.weight)
+  }
+
+  shift = heavier.residue + gap * (F64(pull) / total)
+  mean = (heavier.mean + shift).clamp(lower.mean, upper.mean)  // A tie can round outward.
+  residue = shift - (mean - heavier.mean)
+  if residue.is_finite() { return (mean, residue) }
+
+  // The gap overflowed, which `blend` allows for. It's too wide for a residue to matter.
+  (blend(lower.mean, lower.weight, upper.mean, upper.weight), 0.0)
 }
 
 // Merges neighbors, from the lowest up, wherever the size limit allows it.

@@ -27,6 +27,34 @@ test "a merged centroid has the weighted mean, and is exact only if its numbers 
   }
 }
 
+// A centroid is joined millions of times, so even an error in the last place would add up.
+test "a joined mean is the nearest float, with the rest of the weighted mean as its residue" (
+  start: u32,
+  gap: u16,
+  residues: [i8; 2],
+  a: u32,
+  b: u32,
+) {
+  unit = 1.0.ldexp(each(-1015, 0, 971))
+  (from, to) = (F64(residues[0]) / 257.0, F64(residues[1]) / 257.0)
+  base = F64(each(1, -1) * (3 << 51) + Int(start)) * unit
+  lower = HeldCentroid { ..point(base, Int(a) + 1), residue: from * unit }
+  upper = HeldCentroid { ..point(base + F64(gap) * unit, Int(b) + 1), residue: to * unit }
+  (mean, residue) = joined_mean(lower, upper)
+
+  sum = from * F64(lower.weight) + (F64(gap) + to) * F64(upper.weight)
+  left = sum / F64(lower.weight + upper.weight) - (mean - base) / unit
+  expect left.abs() <= 0.5 + 1e-9 and (residue / unit).is_near(left, 1e-9)
+}
+
+test "a joined mean is right across all the floats, and beside a very heavy number" {
+  largest = F64.max_value()
+  (widest, _) = joined_mean(point(-largest, 1000), point(largest, 3000))
+  expect (widest / largest).is_near(0.5, 1e-15)
+  (lopsided, _) = joined_mean(point(-1e30), point(0.0, 1_000_000_000_000_000_000))
+  expect lopsided.is_near(-1e12, 1.0)
+}
+
 test "a merged centroid reaches as far as either of its parts did" {
   wide = HeldCentroid { mean: each(1.0, 3.0), weight: 2, is_exact: false, low: -5.0, high: 7.0 }
   narrow = HeldCentroid { mean: 2.0, weight: 2, is_exact: false, low: 1.5, high: 2.5 }

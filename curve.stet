@@ -6,7 +6,7 @@
 // estimate within its bounds.
 
 import math { ExactSum }
-import ./centroids { HeldCentroid, in_order, weight_of }
+import ./centroids { HeldCentroid, in_order, is_point, weight_of }
 import ./floats { Finite, blend, interpolate, interpolate_rises, locate, locate_rises }
 import ./specs/ranges { is_under, possibly_under, surely_under }
 import ./sums { Sum }
@@ -80,9 +80,6 @@ pub fn curve_of(items: [HeldCentroid]) -> Curve {
 
   Curve { weight: start, min: items[0].mean, max: items[items.size - 1].mean, spans }
 }
-
-// Whether a centroid is all at its mean. A single number is, even if its sender didn't say so.
-fn is_point(item: HeldCentroid) -> Bool { item.is_exact or item.weight == 1 }
 
 // Estimates the value at which one centroid's numbers end and the next one's begin. The heavier
 // centroid gets more of the gap, and a point needs none of it.

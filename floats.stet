@@ -2,7 +2,9 @@
 
 pub type Finite = F64 where it.is_finite()
 
-// Returns the weighted mean of two numbers.
+// Returns the weighted mean of two numbers, as one float, even if the gap between them overflows.
+// It drops what rounding leaves out, so a mean that's blended again and again would drift. Merged
+// centroids use `joined_mean` for that reason.
 pub fn blend(low: Finite, low_weight: Int, high: Finite, high_weight: Int) -> Finite {
   require low <= high, low_weight >= 1, high_weight >= 1
 
@@ -18,28 +20,6 @@ pub fn blend(low: Finite, low_weight: Int, high: Finite, high_weight: Int) -> Fi
   } else {
     0.0 - interpolate(-high, -low, F64(low_weight) / total)  // A plain minus would make -0.0.
   }
-}
-
-// A number with about twice a float's digits: the nearest float, and what that leaves out.
-pub data Precise { rounded: Finite, residue: Finite }
-
-// Blends numbers that will be blended again. A light number may move a heavy one by much less than
-// a step between floats, so such moves add up in the residue until they make one.
-pub fn blend_precisely(low: Precise, low_weight: Int, high: Precise, high_weight: Int) -> Precise {
-  require low.rounded <= high.rounded, low_weight >= 1, high_weight >= 1
-
-  claim low.rounded <= result.rounded <= high.rounded
-
-  total = F64(low_weight) + F64(high_weight)
-  gap = (high.rounded - low.rounded) + (high.residue - low.residue)
-  (heavier, pull) = if low_weight >= high_weight { (low, high_weight) } else { (high, -low_weight) }
-  shift = heavier.residue + gap * (F64(pull) / total)
-  rounded = (heavier.rounded + shift).clamp(low.rounded, high.rounded)  // A tie can round outward.
-  residue = shift - (rounded - heavier.rounded)
-  if residue.is_finite() { return Precise { rounded, residue } }
-
-  // The gap overflowed, so it's too wide for a residue to matter.
-  Precise { rounded: blend(low.rounded, low_weight, high.rounded, high_weight), residue: 0.0 }
 }
 
 // Returns the number that's this fraction of the way from low to high. Each operation here moves

@@ -1,7 +1,7 @@
 // Centroids as they're written, and all that's checked when they're read. A reader calls `restored`
 // and then `checked_weight`, and makes a digest of what passes both.
 
-import ./centroids { Compression, HeldCentroid, Weight, fits_limit, in_order, weight_of }
+import ./centroids { Compression, HeldCentroid, Weight, fits_limit, in_order, is_point, weight_of }
 import ./floats { Finite }
 import ./specs/limit { is_compact, keeps_detail }
 import ./specs/ranges { encloses, is_inside_ends }
@@ -54,15 +54,16 @@ fn with_range(saved: SavedCentroid, lowest: Finite, highest: Finite) -> HeldCent
   }
 
   SavedCentroid { mean, weight, is_exact, .. } = saved
-  is_point = is_exact or weight == 1
+  item = HeldCentroid { mean, weight, is_exact, low: mean, high: mean }
   (low, high) = match (saved.low, saved.high) {
     (some(from), some(to)) => (from, to)
-    (none, none) => if is_point { (mean, mean) } else { (lowest, highest) }
+    (none, none) => if is_point(item) { (mean, mean) } else { (lowest, highest) }
     else => return none
   }
 
-  if not (lowest <= low <= mean <= high <= highest) or (is_point and low != high) { return none }
-  HeldCentroid { mean, weight, is_exact, low, high }
+  if not (lowest <= low <= mean <= high <= highest) { return none }
+  if is_point(item) and low != high { return none }
+  HeldCentroid { ..item, low, high }
 }
 
 // Returns the total weight, or none if the centroids are too heavy, out of order or over the limit.
