@@ -15,8 +15,7 @@ import ./shrinking { highest_compression }
 import ./specs/counting { compact_stays, size_at }
 import ./specs/limit { is_compact, keeps_detail, merged_within_limit }
 import ./specs/ranges {
-  encloses, enclosures_chain, ends_are_range, has_range, is_inside, is_inside_ends,
-  reordering_encloses,
+  encloses, enclosures_chain, ends_are_range, has_range, is_inside_ends, reordering_encloses,
 }
 import ./specs/records { order_is_ignored, records_chain, stands_for }
 import ./specs/size { compact_is_short }
@@ -43,13 +42,6 @@ pub data Centroid { mean: Finite, weight: Weight, is_exact: Bool, low: Finite, h
 // Inside a digest a centroid's mean has more digits, which aren't listed or saved. Only claims
 // give callers one of these.
 pub type HeldCentroid = centroids.HeldCentroid
-
-// A fold visits every centroid, so it waits for at least as many numbers, and at least this many.
-const smallest_batch = 2048
-
-// A merge puts off its fold while there are this many times as many centroids as would be waiting.
-// It doesn't wait as long as an add, since each summary after it has to sort the buffer.
-const merge_ratio = 8
 
 pub type Problem =
   | not_finite
@@ -132,7 +124,7 @@ pub fn Digest.add(edit self, value: F64, weight: Int = 1) fails Problem {
   @lowest = min(@lowest, value)
   @highest = max(@highest, value)
   @buffer.push(point(value, weight))
-  if @buffer.size >= max(smallest_batch, @folded.size) { @fold() }
+  if is_fold_due(:add, @buffer.size, @folded.size) { @fold() }
 }
 
 // Adds all that another digest received. One with a lower compression is refused, since its
@@ -158,28 +150,19 @@ pub fn Digest.merge(edit self, other: Digest) fails Problem {
 
   if other.compression < @compression { fail :too_coarse }
   if other.weight == 0 { return }
+  proof finer_can_join(self, other)
   @weight = @weight.checked_add(other.weight) else fail :too_heavy
   @lowest = min(@lowest, other.lowest)
   @highest = max(@highest, other.highest)
-  prove keeps_detail(other.folded, @compression)
-  is_due = @buffer.size + other.folded.size + other.buffer.size >= @folded.size / merge_ratio
-  if is_due {
-    @folded = interleave(@folded, other.folded)
+  if is_fold_due(:merge, @buffer.size + other.folded.size + other.buffer.size, @folded.size) {
+    @folded = interleave(@folded, other.folded)  // They're in order, so this saves sorting them.
+    @buffer.extend(other.buffer)
+    proof any_order_will_do(@folded + @buffer, old self, other)
+    @fold()
   } else {
-    proof ordered_can_wait(other.folded, @compression)
-    proof wait_together(@buffer, other.folded, @compression, @compression)
     @buffer.extend(other.folded)
+    @buffer.extend(other.buffer)
   }
-
-  proof wait_together(@buffer, other.buffer, @compression, other.compression)
-  @buffer.extend(other.buffer)
-  prove is_inside(@folded, @lowest, @highest) and is_inside(@buffer, @lowest, @highest)
-  prove has_range(@folded + @buffer, @lowest, @highest)
-  proof order_is_ignored(@folded + @buffer, (old self).held() + other.held(), @compression)
-  proof reordering_encloses(@folded + @buffer, (old self).held() + other.held())
-  spec unfolded = @folded + @buffer
-  if is_due { @fold() }
-  proof enclosures_chain(@held(), unfolded, (old self).held() + other.held())
 }
 
 // Leaves at most this many centroids, by lowering the compression no further than that takes. It
@@ -219,50 +202,6 @@ pub fn Digest.shrink(edit self, most: Int) fails Problem {
   proof enclosures_chain(@folded, listed, (old self).held())
 }
 
-// A digest that's been shrunk is left as it is by a second shrink to the same number.
-pub proof fn shrinks_once(digest: Digest, most: Int) {
-  claim if shrunk(digest, most) is some(once) and shrunk(once, most) returns again {
-    again is some(twice) and identical(twice, once)
-  }
-}
-
-// A claim can't edit a digest, so this shrinks a copy. It returns none if that fails.
-fn shrunk(take digest: Digest, most: Int) -> Digest? {
-  digest.shrink(most) catch _ { return none }
-  digest
-}
-
-fn Digest.fold(edit self) {
-  claim identical(self, Digest { ..old self, folded: @folded, buffer: @buffer })
-  claim stands_for(@held(), (old self).held(), @compression) and @is_small()
-  claim merged_within_limit(@compacted(), (old self).held(), @compression)
-  claim encloses(@held(), (old self).held())
-
-  @folded = @compacted()
-  @buffer.clear()
-}
-
-// All that the digest keeps, for claims to use.
-pub spec fn Digest.held(self) -> [HeldCentroid] { @folded + @buffer }
-
-// Whether the digest has no neighbors that could have merged, and its buffer isn't due for a fold.
-pub spec fn Digest.is_small(self) -> Bool {
-  is_compact(@folded, @compression) and @buffer.size < max(smallest_batch, @folded.size)
-}
-
-// A digest never keeps all that it's given: what it holds grows with the logarithm of its weight.
-pub proof fn size_is_bounded(digest: Digest, bits: Int) {
-  require digest.is_small(), bits >= 0, digest.weight < 1 << bits
-
-  spec most = 2 * (digest.compression + 1) * bits
-
-  claim digest.centroids().size <= most
-  claim digest.held().size < most + max(most, 2048)
-
-  compact_is_short(digest.compacted(), digest.compression, bits)
-  compact_is_short(digest.folded, digest.compression, bits)
-}
-
 // Returns the lowest number that was received, or none if the digest is empty.
 pub fn Digest.min(self) -> F64? {
   if @weight == 0 { none } else { @lowest }
@@ -281,34 +220,6 @@ pub fn Digest.centroids(self) -> List<Centroid> {
   @compacted().map(to_listed)
 }
 
-fn to_listed(item: HeldCentroid) -> Centroid {
-  claim result.mean == item.mean and result.low == item.low and result.high == item.high
-  claim result.weight == item.weight and result.is_exact == item.is_exact
-
-  HeldCentroid { mean, weight, is_exact, low, high, residue: _ } = item
-  Centroid { mean, weight, is_exact, low, high }
-}
-
-// Returns the centroids that a fold would leave.
-fn Digest.compacted(self) -> List<HeldCentroid> {
-  claim weight_of(result) == @weight and in_order(result) and keeps_detail(result, @compression)
-  claim stands_for(result, @held(), @compression) and is_compact(result, @compression)
-  claim merged_within_limit(result, @held(), @compression) and is_inside_ends(result)
-  claim encloses(result, @held())
-  claim result.is_empty() == (@weight == 0)
-  claim if @weight > 0 {
-    result[0].mean == @lowest and result[result.size - 1].mean == @highest
-  }
-
-  sorted = sorted_by_mean(@buffer)
-  proof sorting_keeps_detail(sorted, @buffer, @compression)
-  items = interleave(@folded, sorted)
-  prove is_permutation(items, @folded + @buffer)
-  proof ends_are_range(items, @folded + @buffer, @lowest, @highest)
-  proof reordering_encloses(items, @held())
-  compress(items, @weight, @compression)
-}
-
 // Returns a snapshot that answers questions, or none if the digest is empty. Making one costs about
 // as much as two or three folds, so keep it for all your questions.
 pub fn Digest.summary(self) -> Summary? {
@@ -322,6 +233,12 @@ pub fn Digest.summary(self) -> Summary? {
   }
 
   if @weight == 0 { none } else { summarize(@compacted()) }
+}
+
+// Converts a float to a Percent, rounded to 12 places. Returns none if that isn't from 0 to 100.
+// A literal such as 99.9 needs no conversion.
+pub fn to_percent(value: F64) -> Percent? {
+  Percent.of(try PercentDigits.from_float(value, :half_even))
 }
 
 // A digest as it's sent to another process, in JSON or bytes.
@@ -362,6 +279,134 @@ pub Digest is StandIn {
   }
 }
 
+// The call that has just given a digest more to hold.
+type Arrival = add | merge
+
+// However few centroids there are, adds are folded in batches of at least this many.
+const smallest_batch = 2048
+
+// A merge's batch is this many times smaller than the list of centroids.
+const merge_ratio = 8
+
+// Whether enough is waiting to pay for a fold, which visits every centroid. A merge doesn't wait as
+// long as an add, since each summary after it has to sort the buffer.
+fn is_fold_due(after: Arrival, waiting: Int, folded: Int) -> Bool {
+  match after {
+    :add => waiting >= max(smallest_batch, folded)
+    :merge => waiting >= folded / merge_ratio
+  }
+}
+
+fn Digest.fold(edit self) {
+  claim identical(self, Digest { ..old self, folded: @folded, buffer: @buffer })
+  claim stands_for(@held(), (old self).held(), @compression) and @is_small()
+  claim merged_within_limit(@compacted(), (old self).held(), @compression)
+  claim encloses(@held(), (old self).held())
+
+  @folded = @compacted()
+  @buffer.clear()
+}
+
+// Returns the centroids that a fold would leave.
+fn Digest.compacted(self) -> List<HeldCentroid> {
+  claim weight_of(result) == @weight and in_order(result) and keeps_detail(result, @compression)
+  claim stands_for(result, @held(), @compression) and is_compact(result, @compression)
+  claim merged_within_limit(result, @held(), @compression) and is_inside_ends(result)
+  claim encloses(result, @held())
+  claim result.is_empty() == (@weight == 0)
+  claim if @weight > 0 {
+    result[0].mean == @lowest and result[result.size - 1].mean == @highest
+  }
+
+  sorted = sorted_by_mean(@buffer)
+  proof sorting_keeps_detail(sorted, @buffer, @compression)
+  items = interleave(@folded, sorted)
+  prove is_permutation(items, @folded + @buffer)
+  proof ends_are_range(items, @folded + @buffer, @lowest, @highest)
+  proof reordering_encloses(items, @held())
+  compress(items, @weight, @compression)
+}
+
+fn to_listed(item: HeldCentroid) -> Centroid {
+  claim result.mean == item.mean and result.low == item.low and result.high == item.high
+  claim result.weight == item.weight and result.is_exact == item.is_exact
+
+  HeldCentroid { mean, weight, is_exact, low, high, residue: _ } = item
+  Centroid { mean, weight, is_exact, low, high }
+}
+
+// The rest is for the claims, and never runs.
+
+// All that the digest keeps, for claims to use.
+pub spec fn Digest.held(self) -> [HeldCentroid] { @folded + @buffer }
+
+// Whether the digest has no neighbors that could have merged, and less in its buffer than an add
+// would fold. A merge folds sooner, so that limit holds after either.
+pub spec fn Digest.is_small(self) -> Bool {
+  is_compact(@folded, @compression) and @buffer.size < max(smallest_batch, @folded.size)
+}
+
+// A finer digest's centroids keep to this one's size limit, whether they wait or are folded.
+proof fn finer_can_join(digest: Digest, finer: Digest) {
+  require finer.compression >= digest.compression
+
+  claim keeps_detail(finer.folded, digest.compression)
+  claim can_wait(digest.buffer + finer.buffer, digest.compression)
+  claim can_wait(digest.buffer + finer.folded + finer.buffer, digest.compression)
+
+  compression = digest.compression
+  ordered_can_wait(finer.folded, compression)
+  wait_together(digest.buffer, finer.buffer, compression, finer.compression)
+  wait_together(digest.buffer, finer.folded, compression, compression)
+  wait_together(digest.buffer + finer.folded, finer.buffer, compression, finer.compression)
+}
+
+// A merge folds two digests' centroids in another order than its claims give them in. They have the
+// same range in any order, and what a fold claims of one order holds of the other.
+proof fn any_order_will_do(items: [HeldCentroid], digest: Digest, other: Digest) {
+  require is_permutation(items, digest.held() + other.held()), other.weight > 0
+
+  spec given = digest.held() + other.held()
+  spec compression = digest.compression
+
+  claim has_range(items, min(digest.lowest, other.lowest), max(digest.highest, other.highest))
+  claim every kept: [HeldCentroid] {
+    (if stands_for(kept, items, compression) { stands_for(kept, given, compression) })
+      and (if encloses(kept, items) { encloses(kept, given) })
+      and if merged_within_limit(kept, items, compression) {
+        merged_within_limit(kept, given, compression)
+      }
+  }
+
+  order_is_ignored(items, given, compression)  // Both lists are the same record.
+}
+
+// A digest never keeps all that it's given: what it holds grows with the logarithm of its weight.
+pub proof fn size_is_bounded(digest: Digest, bits: Int) {
+  require digest.is_small(), bits >= 0, digest.weight < 1 << bits
+
+  spec most = 2 * (digest.compression + 1) * bits
+
+  claim digest.centroids().size <= most
+  claim digest.held().size < most + max(most, 2048)
+
+  compact_is_short(digest.compacted(), digest.compression, bits)
+  compact_is_short(digest.folded, digest.compression, bits)
+}
+
+// A digest that's been shrunk is left as it is by a second shrink to the same number.
+pub proof fn shrinks_once(digest: Digest, most: Int) {
+  claim if shrunk(digest, most) is some(once) and shrunk(once, most) returns again {
+    again is some(twice) and identical(twice, once)
+  }
+}
+
+// A claim can't edit a digest, so this shrinks a copy. It returns none if that fails.
+fn shrunk(take digest: Digest, most: Int) -> Digest? {
+  digest.shrink(most) catch _ { return none }
+  digest
+}
+
 // What a digest writes is always accepted, and gives a digest with the same centroids. This stops
 // at `Saved`, so writing that as JSON or bytes is only tested.
 pub proof fn reads_back(digest: Digest) {
@@ -384,10 +429,4 @@ pub proof fn reads_back(digest: Digest) {
       prove identical(rounded.map(to_listed), items.map(to_listed))
     }
   }
-}
-
-// Converts a float to a Percent, rounded to 12 places. Returns none if that isn't from 0 to 100.
-// A literal such as 99.9 needs no conversion.
-pub fn to_percent(value: F64) -> Percent? {
-  Percent.of(try PercentDigits.from_float(value, :half_even))
 }
