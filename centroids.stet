@@ -185,12 +185,17 @@ pub fn sorted_by_mean(items: [HeldCentroid]) -> List<HeldCentroid> {
   out
 }
 
+// Each join can leave an error in a residue, of about 1e-16 of the centroid's range. This leaves
+// room for thousands of those. A residue that matters is far larger: for timestamps that are spread
+// over 1,000 steps between floats, it's up to 5e-4 of the range.
+const residue_noise = 1e-12
+
 // Far from zero many numbers tie with a rounded mean. If they all went after it, centroids would
 // take in more from above than from below. So residues settle a tie, unless they're so small beside
 // the ranges that they may be just rounding errors.
 fn is_below(a: HeldCentroid, b: HeldCentroid) -> Bool {
   if a.mean != b.mean { return a.mean < b.mean }
-  b.residue - a.residue > 1e-12 * max(a.high - a.low, b.high - b.low)
+  b.residue - a.residue > residue_noise * max(a.high - a.low, b.high - b.low)
 }
 
 // Combines two ordered lists into one, without merging any centroids.

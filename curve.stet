@@ -9,7 +9,7 @@ import math { ExactSum }
 import ./centroids { HeldCentroid, in_order, is_point, weight_of }
 import ./floats { Finite, blend, interpolate, interpolate_rises, locate, locate_rises }
 import ./specs/ranges { is_under, possibly_under, surely_under }
-import ./sums { Sum }
+import ./sums { Average }
 
 // It's a decimal so that 99.9% of 1,000 is exactly 999, and never a rounding error past it.
 pub type PercentDigits = Decimal(12)
@@ -145,30 +145,14 @@ pub fn Curve.trimmed_mean(self, from: Percent, to: Percent) -> F64 {
   if from == to { return @percentile(from) }
   start = @position_of(from)
   end = @position_of(to)
-
-  // Weights are scaled by a power of two, which is exact, to total less than 1. So the sum can't
-  // overflow.
-  whole = in_weight(end - start)
-  prove end - start >= 1
-  prove 1e-15 <= whole <= 1e25
-  total = scaled_below_one(whole)
-  scale = total / whole
-  prove 0.0 <= scale <= 1e16
-
-  // Weights and sums are rounded, which can cost a few steps between floats. That matters if the
-  // numbers differ only in their last few digits, so those are measured from the lowest of them.
-  (low, high) = (@percentile(from), @percentile(to))
-  origin = if 0.0 < high - low <= 1e-12 * low.abs() { low } else { 0.0 }
-  var sum = Sum.new()
+  var average = Average.new(in_weight(end - start), @percentile(from), @percentile(to))
   for span in @spans[@span_at(start)..=@span_at(end)] {
     first = max(start, in_ticks(span.start))
     last = min(end, in_ticks(span.end))
-    share = in_weight(last - first) * scale
-    sum.add(span.mean_between(first, last), share)
-    if origin != 0.0 { sum.add(-origin, share) }
+    average.add(span.mean_between(first, last), in_weight(last - first))
   }
 
-  (origin + sum.over(total)).clamp(low, high)  // Rounding can overshoot.
+  average.value()
 }
 
 // Whether a part is at least this percent of the whole. Nothing is rounded.
@@ -213,15 +197,6 @@ fn in_weight(length: i128) -> F64 {
 
   (whole, part) = (Int(length / ticks), Int(length % ticks))
   F64(whole) + F64(part) / ticks
-}
-
-// Returns a number times whichever power of two leaves it just under 1.
-fn scaled_below_one(value: F64) -> F64 {
-  require 1e-15 <= value <= 1e25
-
-  claim 0.5 <= result < 1.0
-
-  value.frexp().0
 }
 
 // A whole span counts as its centroid's mean. The middle of its line won't do, since a small mean
