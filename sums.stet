@@ -30,7 +30,6 @@ pub fn Average.new(weight: F64, low: Finite, high: Finite) -> Average {
 
   total = scaled_below_one(weight)
   scale = total / weight
-  prove 0.0 <= scale <= 1e16
   origin = if 0.0 < high - low <= close_together * low.abs() { low } else { 0.0 }
   Average { low, high, origin, scale, total, sum: Sum.new() }
 }

@@ -356,9 +356,7 @@ proof fn finer_can_join(digest: Digest, finer: Digest) {
 
   compression = digest.compression
   ordered_can_wait(finer.folded, compression)
-  wait_together(digest.buffer, finer.buffer, compression, finer.compression)
   wait_together(digest.buffer, finer.folded, compression, compression)
-  wait_together(digest.buffer + finer.folded, finer.buffer, compression, finer.compression)
 }
 
 // A merge folds two digests' centroids in another order than its claims give them in. They have the
