@@ -53,7 +53,7 @@ demo/main.stet is a longer example, in which workers send their digests as JSON.
 
 A question's bounds are its answers with every centroid's numbers all at its lowest, and then all at its highest. The true share or average can be outside them by a rounding error, but a percentile or a count never is. An average's bounds also take in its estimate, where rounding alone would have left that out.
 
-A percent is a decimal from 0 to 100 with up to 12 places. Write a literal such as `99.9`, or convert a float with `to_percent(x)`, which rounds it, and returns none if that's out of range. It's a caller's mistake, and panics, to pass a compression below 1, a NaN as a summary's `value`, or a `from` that's above `to`.
+A percent is a decimal from 0 to 100 with up to 12 places. Write a literal such as `99.9`, or convert a float with `to_percent(x)`, which rounds it, and returns none if that's out of range. That rounding can pass a rank. For 1, 2 and 3, the percentile at `to_percent(200.0 / 3.0)` is 3, and a target of that percent at or below 2 is `:missed`, though two thirds are. It's a caller's mistake, and panics, to pass a compression below 1, a NaN as a summary's `value`, or a `from` that's above `to`.
 
 ## Saving
 
@@ -105,7 +105,7 @@ for hour in hours { day.merge(hour) }
 
 ## Accuracy and size
 
-A merged centroid weighs at most `2 * min(weight below it, weight above it) / compression`. By default that's 1% of the total in the middle, and the lowest and highest 100 numbers are kept exactly. A number counts as many times as its weight, so one heavy number can use up those 100.
+A merged centroid weighs at most `2 * min(weight below it, weight above it) / compression`. By default that's 1% of the total in the middle, and the lowest and highest 100 numbers are kept exactly. A number counts as many times as its weight, so one heavy number can use up those 100. Heavy numbers at both ends can blur all that's between them. After 0 and 1,000,000, each with a weight of 100 million, the numbers 1 to 400,000 became one centroid.
 
 On the test streams, at the default compression and from the 0.1st percentile to the 99.9th, the rank is off by less than 3% of its distance to the nearer end, so the 99th is between the true 98.97th and 99.03rd. As with any t-digest, that isn't guaranteed for every order of arrival. It reached 5% for thousands of small digests that were merged in pairs, and from 20% to 100% for numbers that closed in on zero from both sides, over hundreds of powers of ten.
 

@@ -96,3 +96,16 @@ test "outliers that are trimmed off don't wipe out the numbers between them" {
 expect to_percent(99.9) == 99.9 and to_percent(100.0 / 3.0) == 33.333333333333
 expect to_percent(200.0 / 3.0) == 66.666666666667 and to_percent(0.3) == 0.3
 expect [-0.1, 100.1, 1e300, F64.nan()].all(value => to_percent(value) is none)
+
+test "a percent that's rounded up can pass a rank" {
+  summary = summary_of(digest_of([1.0, 2.0, 3.0]))
+  two_thirds = to_percent(200.0 / 3.0) else never
+  expect summary.percentile(two_thirds) == 3.0 and summary.judge(two_thirds, 2.0) == :missed
+}
+
+test "heavy numbers at both ends can blur all that's between them" {
+  var digest = Digest.new()
+  for value in [0.0, 1e6] { digest.add(value, 100_000_000) }
+  for i in 1..=400_000 { digest.add(F64(i)) }
+  expect digest.centroids().map(each => each.weight) == [100_000_000, 400_000, 100_000_000]
+}
